@@ -1,0 +1,20 @@
+// How both systems are called.
+import system
+import web
+
+// Every call in API.md is safe to repeat. There's no budget for retries, since the calls that put
+// frozen lines back in service are made just when a system has been failing.
+pub fn with_retries(take api: web.Client) -> web.Client {
+  retry = web.Retry {
+    max_attempts: 6,
+    statuses: [408, 429, 500, 502, 503, 504],
+    first_delay: 500ms,
+    max_delay: 8s,
+    budget: false,
+  }
+
+  web.Client { ..api, timeout: 30s, retry }
+}
+
+// A company's account may be of any size, and so may an answer.
+pub fn get() -> web.Request { web.Request { max_body: system.no_limit } }

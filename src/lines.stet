@@ -1,0 +1,22 @@
+// The old system's lines, and what ties them together.
+import json { Json }
+
+// A line's number, or the name of a plan, a payer or an allowance. They're compared exactly.
+pub type Id = Text where not it.is_empty(), "can't be empty"
+
+pub type State = active | frozen | retired
+
+pub data Line is Json {
+  number: Id,
+  state: State,
+  plan: Id,
+  payer: Id,
+  allowance: Id? = none,  // the shared allowance that it draws on
+}
+
+// Something that lines can have in common. A payer and an allowance may have the same name.
+pub type Link = payer(Id) | allowance(Id)
+
+pub fn Line.links(self) -> List<Link> {
+  if @allowance is some(id) { [:payer(@payer), :allowance(id)] } else { [:payer(@payer)] }
+}
