@@ -1,4 +1,4 @@
-// The old system's lines, and what ties them together.
+// The old system's lines.
 import json { Json }
 
 // A line's number, or the name of a plan, a payer or an allowance. They're compared exactly.
@@ -12,11 +12,4 @@ pub data Line is Json {
   plan: Id,
   payer: Id,
   allowance: Id? = none,  // the shared allowance that it draws on
-}
-
-// Something that lines can have in common. A payer and an allowance may have the same name.
-pub type Link = payer(Id) | allowance(Id)
-
-pub fn Line.links(self) -> List<Link> {
-  if @allowance is some(id) { [:payer(@payer), :allowance(id)] } else { [:payer(@payer)] }
 }
