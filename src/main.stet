@@ -1,23 +1,56 @@
 // Moves phone subscribers from the old record system to the new one. README.md says how to run it.
 import cli
 import client
+import error
 import io
+import time
 import ./groups
 import ./old_system
+import ./plans
+import ./report
+import ./schedule { Rules }
+import ./waves { WaveSize }
 
-// Lists the groups of linked lines.
-data Options is cli.Cli {}
+// Moves groups of linked lines from the old record system to the new one, in nightly waves.
+// OLD_URL and OLD_TOKEN say how to reach the old system.
+data Options { command: Command }
 
-fn run() {
-  for group in groups.find(old_system.connect().lines()) {
-    io.write_stdout("{group.lines.map(line => line.number).join(" ")}\n")
+type Command =
+  | plan(WaveOptions)  // list the waves and the groups that are held back, and change nothing
+
+data WaveOptions {
+  night: time.Date,     // the date that tonight's wave goes by
+  wave_size: WaveSize,  // the most lines to move in one night
+  plans: cli.File,      // a CSV file with the columns old_plan and new_plan
+}
+
+Options is cli.Cli { command as "COMMAND" }
+
+WaveOptions is cli.Cli {
+  night as "--night DATE"
+  wave_size as "--wave-size N"
+  plans as "--plans FILE"
+}
+
+fn read_rules(options: WaveOptions) -> Rules {
+  plan_table = plans.parse(io.read_text(options.plans.path())) catch e {
+    fail error.other("can't read the plans: {e}")
   }
+
+  Rules { night: options.night, wave_size: options.wave_size, plans: plan_table }
+}
+
+fn show_plan(rules: Rules) {
+  lines = old_system.connect().lines()
+  nights = schedule.make(groups.find(lines), rules)
+  io.write_stdout(report.printable(report.waves(nights.waves) + report.held(nights.held)))
 }
 
 fn main() -> u8 {
-  _ = cli.read<Options>("cutover") catch e { return cli.report(e) }
+  options = cli.read<Options>("cutover") catch e { return cli.report(e) }
   with Http = client.new_pool(quiet: true) {
-    run() catch e { return io.report(2, "cutover: {e}") }
+    :plan(wave) = options.command
+    show_plan(read_rules(wave)) catch e { return io.report(2, "cutover: {e}") }
   }
 
   0

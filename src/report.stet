@@ -1,0 +1,57 @@
+// The words of the report. Each function returns lines of it.
+import printf
+import ./groups { Group }
+import ./lines { Id }
+import ./schedule { Held }
+import ./waves { Wave }
+
+pub fn waves(waves: [Wave]) -> List<Text> {
+  var report = List<Text>()
+  for index, wave in waves {
+    tonight = if index == 0 { " (tonight)" } else { "" }
+    report.push("wave {index + 1}{tonight}: {size_of(wave.groups.size, wave.line_count)}")
+    for group in wave.groups { report.push("  {numbers(group)}") }
+  }
+
+  report
+}
+
+// Names each group that stays behind, and then each obsolete plan, with the worst first.
+pub fn held(all_held: [Held]) -> List<Text> {
+  var report = List<Text>(), blocked_sizes = Map<Id, List<Int>>()
+  for held in all_held {
+    report.push("held {numbers(held.group)}: {reason(held)}")
+    if held.obstacle is :obsolete_plans(plans) {
+      for plan in plans {
+        blocked_sizes.get_or_insert(plan, []).push(held.group.lines.size)
+      }
+    }
+  }
+
+  for entry in blocked_sizes.entry_list().sorted_by(entry => (-entry.value.sum(), entry.key[..])) {
+    report.push("obsolete plan {entry.key} blocks {size_of(entry.value.size, entry.value.sum())}")
+  }
+
+  report
+}
+
+fn reason(held: Held) -> Text {
+  match held.obstacle {
+    :not_all_active => "some of its lines are frozen or have already moved"
+    :obsolete_plans(plans) => "no new plan for {plans.join(", ")}"
+    :larger_than_wave => "its {held.group.lines.size} lines don't fit in a wave"
+  }
+}
+
+fn numbers(group: Group) -> Text { group.lines.map(line => line.number).join(" ") }
+
+fn size_of(groups: Int, lines: Int) -> Text {
+  "{groups.with_noun("group", "groups")}, {lines.with_noun("line", "lines")}"
+}
+
+// Names come from other systems, so they mustn't be able to forge a line or control the terminal.
+pub fn printable(report: [Text]) -> Text {
+  report.map(line => "{printf.replace_control_chars(line)}\n").join("")
+}
+
+expect printable(["held 1\nmoved 2", "b"]) == "held 1\u{FFFD}moved 2\nb\n"
