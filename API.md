@@ -10,8 +10,36 @@ A line is `active`, `frozen` or `retired`, and only an active one is in service.
 the shared one that it draws on, if any. Its `move` is the last one that froze it, if any, and stays
 on the record when the line is thawed or retired.
 
-    {"number": "+15550101", "state": "active", "plan": "talk", "payer": "ann", "allowance": "family"}
+    {"number": "+15550101", "state": "active", "plan": "talk", "payer": "ann", "allowance": "family",
+     "remaining": {"minutes": 12, "kilobytes": 2048}}
 
 | Call | What it does |
 |-|-|
-| `GET /lines?after=NUMBER` | Gives `{"lines": […]}`: the next lines in any state, in the order of their numbers. NUMBER is empty at first, and an empty list is the end. |
+| `GET /lines?after=NUMBER` | Gives `{"lines": […]}`: the next lines in any state, in the order of their numbers. NUMBER is empty at first, and an empty list is the end. `remaining` isn't needed here. |
+| `GET /payer?id=ID` | Gives `{"lines": [NUMBER, …]}`: all the lines that it pays for. |
+| `GET /allowance?id=ID` | Gives `{"lines": [NUMBER, …], "remaining": {…}}` for a shared allowance. |
+| `POST /freeze` | Freezes an active line, and gives its record. If this move has frozen it already, it only gives the record. Otherwise, or if this move has thawed it, the answer is 409. |
+| `POST /thaw` | Makes the line active, if this move has it frozen. The answer is 200 either way, even for an unknown line, and from then on this move can't freeze it. |
+| `POST /retire` | Retires, for good, a line that this move froze. For any other the answer is 409. |
+
+Each POST has the body `{"number": NUMBER, "move": MOVE}`.
+
+A frozen line's record doesn't change. No line joins a payer or an allowance that has a frozen line,
+and an allowance's balance doesn't change while all of its lines are frozen.
+
+## The new system
+An *import* holds one move's copies. It's `inactive`, and then either `active` or `discarded`, for
+good. Only the lines of an active one are in service.
+
+    {"lines": [{"number": "+15550101", "plan": "Basic", "payer": "ann", "allowance": "family",
+                "remaining": {"seconds": 720, "bytes": 2097152}}],
+     "allowances": [{"id": "family", "remaining": {"seconds": 6000, "bytes": 0}}]}
+
+| Call | What it does |
+|-|-|
+| `PUT /imports/MOVE` | Creates the import, inactive. If it exists, nothing changes, and if it was discarded the answer is 409. |
+| `GET /imports/MOVE` | Gives the copies as they're stored, in any order. |
+| `POST /imports/MOVE/activate` | Activates all of its lines at once, unless it was discarded. It gives `{"state": "active"}` or `{"state": "discarded"}`. |
+| `POST /imports/MOVE/discard` | Discards it, even if it hasn't been created yet, unless it's active. It gives the state too. |
+
+The new system may refuse to create or activate an import, with any 4xx.

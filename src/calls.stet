@@ -1,6 +1,14 @@
 // How both systems are called.
+import error
 import system
 import web
+
+// Why something couldn't be done, in words for the operator.
+pub data Trouble { reason: Text }
+
+pub Trouble is Shown {
+  fn text(self) -> LogLine { system.unquoted_line(@reason) }
+}
 
 // Every call in API.md is safe to repeat. There's no budget for retries, since the calls that put
 // frozen lines back in service are made just when a system has been failing.
@@ -18,3 +26,14 @@ pub fn with_retries(take api: web.Client) -> web.Client {
 
 // A company's account may be of any size, and so may an answer.
 pub fn get() -> web.Request { web.Request { max_body: system.no_limit } }
+
+pub fn write(method: Str, body: Str = "\{\}") -> web.Request {
+  web.Request { method, body: :json(body), effect: :repeatable, max_body: system.no_limit }
+}
+
+// Says what a call was for, when it fails. Whatever the cause, the call may have been carried out.
+pub fn describing<T>(purpose: Str, call: fn() -> T fails error.Error) -> T {
+  call() catch e {
+    fail Trouble { reason: "can't {purpose}: {e.operator_message()}" }
+  }
+}

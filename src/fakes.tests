@@ -1,51 +1,219 @@
-// The two record systems, written from API.md. They share no types with the program.
+// The two record systems, written from API.md. They share no types with the program, and they check
+// the rules of NOTES.md after every call.
 import json { Json }
-import server/scenarios { FakeResponse, PeerRequest, Peers }
+import server/scenarios { FakeResponse, PeerRequest, Peers, peer_address }
 
-pub data OldLine is Json {
+pub data Units is Json { minutes: Int, kilobytes: Int }
+
+pub data OldRecord is Json {
   number: Text,
   payer: Text,
   plan: Text = "talk",
   allowance: Text? = none,
+  remaining: Units = Units { minutes: 7, kilobytes: 3 },
   state: Text = "active",
+  move: Text? = none,
 }
 
-pub shared type Systems { pub lines: List<OldLine> }
+data SmallUnits is Json { seconds: Int, bytes: Int }
 
-// Has a family, 1 to 3, that's joined by a payer and an allowance, and two lines on their own.
+data NewRecord is Json {
+  number: Text,
+  payer: Text,
+  plan: Text,
+  allowance: Text?,
+  remaining: SmallUnits,
+}
+
+data NewPool is Json { id: Text, remaining: SmallUnits }
+
+data Import is Json {
+  lines: List<NewRecord> = [],
+  allowances: List<NewPool> = [],
+  state: Text = "inactive",
+}
+
+pub shared type Systems {
+  pub lines: List<OldRecord>,
+  pub pools: Map<Text, Units>,
+  thawed: Set<(Text, Text)> = Set(),  // numbers and moves
+  imports: Map<Text, Import> = Map(),
+}
+
+// Has a family, +1 to +3, that's joined by a payer and an allowance, and two lines on their own.
 pub fn small_company() -> Systems {
   Systems {
     lines: [
-      OldLine { number: "+1", payer: "ann" },
-      OldLine { number: "+2", payer: "ann", allowance: "family" },
-      OldLine { number: "+3", payer: "bob", allowance: "family", plan: "surf" },
-      OldLine { number: "+4", payer: "cy" },
-      OldLine { number: "+5", payer: "di", plan: "surf" },
+      OldRecord { number: "+1", payer: "ann" },
+      OldRecord { number: "+2", payer: "ann", allowance: "family" },
+      OldRecord { number: "+3", payer: "bob & co/..", allowance: "family", plan: "surf" },
+      OldRecord { number: "+4", payer: "cy", remaining: Units { minutes: -2, kilobytes: 1 << 52 } },
+      OldRecord { number: "+5", payer: "di", plan: "surf" },
     ],
+    pools: Map.of_pairs([("family", Units { minutes: 500, kilobytes: 1_000_001 })]),
   }
+}
+
+pub const plan_table = "old_plan,new_plan\ntalk,Basic\nsurf,Plus\n"
+
+pub fn variables() -> List<Text> {
+  [
+    "OLD_URL={peer_address("old")}",
+    "OLD_TOKEN=old-token",
+    "NEW_URL={peer_address("new")}",
+    "NEW_TOKEN=new-token",
+  ]
 }
 
 pub Systems is Peers {
   fn respond(edit self, request: PeerRequest) -> FakeResponse {
-    if request.header("authorization") != "Bearer {request.peer}-token" {
-      return FakeResponse { status: 401 }
+    if request.header("authorization") != "Bearer {request.peer}-token" { return status(401) }
+
+    response = if request.peer == "old" {
+      @respond_as_old(request)
+    } else {
+      @respond_as_new(request)
     }
 
-    @respond_as_old(request)
+    @check_rules()
+    response
   }
 }
 
-data Page is Json { lines: List<OldLine> }
+fn status(code: Int) -> FakeResponse { FakeResponse { status: code } }
+
+// ## The old system
+
+data Page is Json { lines: List<OldRecord> }
+data Members is Json { lines: List<Text>, remaining: Units? = none }
 
 const page_size = 3
 
 fn Systems.respond_as_old(edit self, request: PeerRequest) -> FakeResponse {
-  match request.route {
+  id = request.query.get("id") else ""
+  body = match request.route {
     ["GET", "lines"] => {
       last_seen = request.query.get("after") else ""
       rest = @lines.filter(line => line.number > last_seen).sorted_by(line => line.number[..])
-      FakeResponse { body: json.encode(Page { lines: copy rest.first_items(page_size) }) }
+      json.encode(Page { lines: copy rest.first_items(page_size) })
     }
-    else => FakeResponse { status: 404 }
+    ["GET", "payer"] => json.encode(Members { lines: @numbers(line => line.payer == id) })
+    ["GET", "allowance"] => {
+      json.encode(Members { lines: @numbers(line => line.allowance == id), remaining: @pools[id] })
+    }
+    ["POST", action] => return @change(action, request.text_at("number"), request.text_at("move"))
+    else => return status(404)
+  }
+
+  FakeResponse { body }
+}
+
+fn Systems.numbers(self, is_wanted: fn(OldRecord) -> Bool) -> List<Text> {
+  @lines.filter(is_wanted).map(line => line.number)
+}
+
+fn Systems.change(edit self, action: Str, number: Str, move: Str) -> FakeResponse {
+  if action == "thaw" { @thawed.add((number, move)) }
+  edit line = @lines.first_where(each_line => each_line.number == number)
+    else return status(if action == "thaw" { 200 } else { 409 })
+  is_held = line.state == "frozen" and line.move == move
+  match action {
+    "freeze" if is_held or (line.state == "active" and not @thawed.has((number, move))) => {
+      line.state = "frozen"
+      line.move = move
+    }
+    "thaw" => if is_held { line.state = "active" }
+    "retire" if line.state != "active" and line.move == move => line.state = "retired"
+    else => return status(409)
+  }
+
+  FakeResponse { body: json.encode(line) }
+}
+
+// ## The new system
+
+fn Systems.respond_as_new(edit self, request: PeerRequest) -> FakeResponse {
+  match request.route {
+    ["PUT", "imports", move] => {
+      sent = json.decode<Import>(request.body) catch e { panic("a bad import: {e}") }
+      status(if @imports.get_or_insert(move, sent).state == "discarded" { 409 } else { 201 })
+    }
+    ["GET", "imports", move] => {
+      stored = @imports.get(move) else return status(404)
+      FakeResponse { body: json.encode(Import { ..stored, lines: stored.lines.reversed() }) }
+    }
+    ["POST", "imports", move, "activate"] if @imports.has(move) => @decide(move, "active")
+    ["POST", "imports", move, "discard"] => @decide(move, "discarded")
+    else => status(404)
   }
 }
+
+fn Systems.decide(edit self, move: Str, state: Str) -> FakeResponse {
+  edit stored = @imports.get_or_insert(move, Import {})
+  if stored.state == "inactive" { stored.state = state }
+  FakeResponse { body: json.object().put("state", stored.state).finish() }
+}
+
+// ## The rules
+
+fn Systems.imports_in(self, state: Str) -> List<Import> {
+  @imports.values().filter(stored => stored.state == state)
+}
+
+fn Systems.live_copies(self, number: Str) -> List<NewRecord> {
+  @imports_in("active").flat_map(stored => stored.lines.filter(line => line.number == number))
+}
+
+fn in_small_units(units: Units) -> SmallUnits {
+  SmallUnits { seconds: units.minutes * 60, bytes: units.kilobytes * 1024 }
+}
+
+fn Systems.check_rules(self) {
+  live_pools = @imports_in("active").flat_map(stored => stored.allowances)
+  for line in @lines {
+    copies = @live_copies(line.number)
+    if copies.is_empty() {
+      expect line.state != "retired"  // Nobody is lost.
+      continue
+    }
+
+    expect line.state != "active"  // Nobody is active in both.
+    expect line.plan is "talk" | "surf"
+    expect copies == [
+      NewRecord {
+        number: line.number,
+        payer: line.payer,
+        plan: if line.plan == "talk" { "Basic" } else { "Plus" },
+        allowance: line.allowance,
+        remaining: in_small_units(line.remaining),
+      },
+    ]
+
+    for other in @lines {
+      if other.payer == line.payer
+          or (line.allowance is not none and other.allowance == line.allowance) {
+        expect not @live_copies(other.number).is_empty()  // Nobody is left behind.
+      }
+    }
+
+    if line.allowance is some(id) {
+      expect live_pools.filter(pool => pool.id == id)
+        == [NewPool { id, remaining: in_small_units(@pools[id]) }]
+    }
+  }
+}
+
+// Has a letter for each line, for where it's in service: O for the old system and N for the new.
+// A line that's still frozen in the old system has a small letter: n if it's active in the new one,
+// and f if it's out of service.
+pub fn Systems.whereabouts(self) -> Text {
+  @lines
+    .map(line => match line.state {
+      "active" => "O"
+      "retired" => "N"
+      else => if @live_copies(line.number).is_empty() { "f" } else { "n" }
+    })
+    .join("")
+}
+
+pub fn Systems.inactive_imports(self) -> Int { @imports_in("inactive").size }

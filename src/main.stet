@@ -1,9 +1,9 @@
 // Moves phone subscribers from the old record system to the new one. README.md says how to run it.
 import cli
 import client
-import error
 import io
 import time
+import ./calls { Trouble }
 import ./groups
 import ./old_system
 import ./plans
@@ -34,7 +34,7 @@ WaveOptions is cli.Cli {
 
 fn read_rules(options: WaveOptions) -> Rules {
   plan_table = plans.parse(io.read_text(options.plans.path())) catch e {
-    fail error.other("can't read the plans: {e}")
+    fail Trouble { reason: "can't read the plans: {e}" }
   }
 
   Rules { night: options.night, wave_size: options.wave_size, plans: plan_table }

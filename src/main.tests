@@ -3,18 +3,16 @@ import server/scenarios {
   Behavior, CommandResult, Peers, peer_address, run_command, set_peer, set_peer_behavior,
   write_file,
 }
-import ./fakes
+import ./fakes { plan_table }
 
 with scenarios, Peers = fakes.small_company()
 
-const plan_table = "old_plan,new_plan\ntalk,Basic\nsurf,Plus\n"
-
 fn with_systems(scene: fn()) {
-  variables: [Str] = ["OLD_URL={peer_address("old")}", "OLD_TOKEN=old-token"]
+  variables = fakes.variables()
   scenarios.run(
     main,
     autostart: false,
-    settings: variables,
+    settings: variables.map(variable => variable[..]),
     files: [("plans.csv", plan_table)],
     scene,
   )
