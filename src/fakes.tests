@@ -36,6 +36,8 @@ data Import is Json {
 pub shared type Systems {
   pub lines: List<OldRecord>,
   pub pools: Map<Text, Units>,
+  pub refused: List<Text> = [],       // the `summary` of each call to answer with 422
+  pub loses_a_second: Bool = false,   // whether the new system stores its copies wrongly
   thawed: Set<(Text, Text)> = Set(),  // numbers and moves
   imports: Map<Text, Import> = Map(),
 }
@@ -69,6 +71,8 @@ pub Systems is Peers {
   fn respond(edit self, request: PeerRequest) -> FakeResponse {
     if request.header("authorization") != "Bearer {request.peer}-token" { return status(401) }
 
+    if @refused.has(summary(request)) { return status(422) }
+
     response = if request.peer == "old" {
       @respond_as_old(request)
     } else {
@@ -77,6 +81,15 @@ pub Systems is Peers {
 
     @check_rules()
     response
+  }
+}
+
+fn summary(request: PeerRequest) -> Text {
+  match request.route {
+    ["POST", action] => "{action} {request.text_at("number")}"
+    ["POST", "imports", _, action] => action
+    ["PUT", "imports", _] => "create {sent_import(request).lines[0].number}"
+    else => request.route.first_items(2).join(" ")
   }
 }
 
@@ -135,7 +148,8 @@ fn Systems.change(edit self, action: Str, number: Str, move: Str) -> FakeRespons
 fn Systems.respond_as_new(edit self, request: PeerRequest) -> FakeResponse {
   match request.route {
     ["PUT", "imports", move] => {
-      sent = json.decode<Import>(request.body) catch e { panic("a bad import: {e}") }
+      var sent = sent_import(request)
+      if @loses_a_second { sent.lines[0].remaining.seconds -= 1 }
       status(if @imports.get_or_insert(move, sent).state == "discarded" { 409 } else { 201 })
     }
     ["GET", "imports", move] => {
@@ -146,6 +160,10 @@ fn Systems.respond_as_new(edit self, request: PeerRequest) -> FakeResponse {
     ["POST", "imports", move, "discard"] => @decide(move, "discarded")
     else => status(404)
   }
+}
+
+fn sent_import(request: PeerRequest) -> Import {
+  json.decode<Import>(request.body) catch e { panic("a bad import: {e}") }
 }
 
 fn Systems.decide(edit self, move: Str, state: Str) -> FakeResponse {

@@ -1,0 +1,127 @@
+// Moves one group, or puts it back.
+//
+// The new system's import decides a move: it's either activated or discarded, whichever is asked
+// first, and that's final. The old lines stay frozen until the answer is known, and then follow it.
+import ./calls { Trouble }
+import ./lines { Id, Move }
+import ./new_system { Fate, NewSystem }
+import ./old_system { OldSystem }
+import ./plans { Plans }
+import ./translation { Copies, OldAllowance, OldLine }
+
+pub data Systems { source: OldSystem, target: NewSystem }
+
+pub type Outcome =
+  | moved
+  | restored(reason: Text)
+  | unfinished(reason: Text)  // A later run has to settle it.
+
+pub fn Systems.move_group(self, numbers: [Id], move: Move, plans: Plans) -> Outcome {
+  var records = List<OldLine>()
+  for index, number in numbers {
+    record = @source.freeze(number, move) catch trouble {
+      // A freeze that failed may still have been carried out.
+      return @call_off(numbers[..index + 1], move, trouble.reason)
+    }
+
+    records.push(record)
+  }
+
+  @prepare_copies(records, move, plans) catch trouble {
+    return @call_off(numbers, move, trouble.reason)
+  }
+
+  @target.activate(move) catch trouble { return @settle(numbers, move, trouble.reason) }
+  @follow(numbers, move, :active) catch trouble { return :unfinished(trouble.reason) }
+  :moved
+}
+
+// Creates inactive copies of a group's frozen records, and checks what the new system has stored.
+fn Systems.prepare_copies(self, records: [OldLine], move: Move, plans: Plans) {
+  allowances = @read_links(records)
+  copies = translation.translate(records, allowances, plans) catch obsolete {
+    fail Trouble { reason: "no new plan for {obsolete.plan}" }
+  }
+
+  @target.create_copies(move, copies)
+  if not @target.copies(move).has_same_records(copies) {
+    fail Trouble { reason: "the new system's copies differ from those that were sent" }
+  }
+}
+
+// Returns the group's shared allowances. The group was found before it was frozen, so this also
+// checks that nobody else has been linked to it since.
+fn Systems.read_links(self, records: [OldLine]) -> List<OldAllowance> {
+  members = Set.of(records.map(record => record.number))
+  for payer in Set.of(records.map(record => record.payer)) {
+    check_members(@source.lines_paid_by(payer), members)
+  }
+
+  var allowances = List<OldAllowance>()
+  for id in Set.of(records.filter_map(record => record.allowance)) {
+    allowance = @source.allowance(id)
+    check_members(allowance.lines, members)
+    allowances.push(OldAllowance { id, remaining: allowance.remaining })
+  }
+
+  allowances
+}
+
+fn check_members(linked: [Id], members: Set<Id>) {
+  if linked.first_where(number => not members.has(number)) is some(newcomer) {
+    fail Trouble { reason: "{newcomer} has joined the group" }
+  }
+}
+
+// Undoes a move that was never asked to activate. The lines go back in service first, so that they
+// don't depend on a new system that may be down.
+fn Systems.call_off(self, numbers: [Id], move: Move, reason: Str) -> Outcome {
+  @follow(numbers, move, :discarded) catch trouble {
+    return :unfinished("{reason}; {trouble.reason}")
+  }
+
+  fate = @target.discard(move) catch trouble {
+    return :unfinished("{reason}; the lines are back in service, but {trouble.reason}")
+  }
+
+  match fate {
+    :discarded => :restored(reason)
+    :active => :unfinished("{reason}; someone else activated the copies, so check both systems now")
+  }
+}
+
+// Ends a move that may have been activated. `reason` is what to report if it wasn't.
+pub fn Systems.settle(self, numbers: [Id], move: Move, reason: Str) -> Outcome {
+  fate = @target.discard(move) catch trouble { return :unfinished("{reason}; {trouble.reason}") }
+  @follow(numbers, move, fate) catch trouble { return :unfinished("{reason}; {trouble.reason}") }
+  match fate {
+    :active => :moved
+    :discarded => :restored(reason)
+  }
+}
+
+// After this many lines in a row have failed, the old system is taken to be down.
+const max_failures_in_a_row = 3
+
+// Retires the old lines if their copies are active, and otherwise thaws them. One line that fails
+// doesn't keep the rest of its group out of service.
+fn Systems.follow(self, numbers: [Id], move: Move, fate: Fate) {
+  var first_trouble: Trouble? = none, failures_in_a_row = 0
+  for number in numbers {
+    {
+      match fate {
+        :active => @source.retire(number, move)
+        :discarded => @source.thaw(number, move)
+      }
+    } catch trouble {
+      if first_trouble is none { first_trouble = trouble }
+      failures_in_a_row += 1
+      if failures_in_a_row == max_failures_in_a_row { break }
+      continue
+    }
+
+    failures_in_a_row = 0
+  }
+
+  if first_trouble is some(trouble) { fail trouble }
+}

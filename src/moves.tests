@@ -1,0 +1,130 @@
+// These tests move the family of +1 to +3, with a main of their own.
+import io
+import time
+import uuid
+import server/scenarios { Behavior, Peers, run_command, set_peer, set_peer_behavior }
+import ./fakes { OldRecord }
+
+with scenarios, Peers = fakes.small_company()
+
+fn move_family() -> u8 {
+  {
+    systems = Systems { source: old_system.connect(), target: new_system.connect() }
+    move = Move { night: time.date(Clock.now()), token: uuid.v4(Random.bytes(16)) }
+    io.write_stdout(
+      match systems.move_group(["+1", "+2", "+3"], move, plans.parse(fakes.plan_table)) {
+        :moved => "moved"
+        :restored(reason) => "restored: {reason}"
+        :unfinished(reason) => "unfinished: {reason}"
+      }
+    )
+  } catch e {
+    return io.report(1, "{e}")
+  }
+
+  0
+}
+
+fn with_systems(scene: fn()) {
+  variables = fakes.variables()
+  scenarios.run(
+    move_family,
+    autostart: false,
+    settings: variables.map(each_one => each_one[..]),
+    scene,
+  )
+}
+
+fn outcome() -> Text { run_command("").stdout }
+
+fn is_restored() -> Bool {
+  Peers.whereabouts() == "OOOOO" and Peers.inactive_imports() == 0
+}
+
+test "a group is moved" {
+  with_systems(() => {
+    expect outcome() == "moved" and Peers.whereabouts() == "NNNOO"
+  })
+}
+
+test "a refusal at any step restores the whole group" {
+  with_systems(() => {
+    Peers.refused = [
+      each(
+        "freeze +1",
+        "freeze +3",
+        "GET payer",
+        "GET allowance",
+        "create +1",
+        "GET imports",
+        "activate",
+      ),
+    ]
+    expect outcome().starts_with("restored: can't") and is_restored()
+  })
+}
+
+test "copies that were stored wrongly are never activated" {
+  with_systems(() => {
+    Peers.loses_a_second = true
+    expect outcome() == "restored: the new system's copies differ from those that were sent"
+    expect is_restored()
+  })
+}
+
+test "a plan that became obsolete after the group was found restores it" {
+  with_systems(() => {
+    Peers.lines[2].plan = "pager"
+    expect outcome() == "restored: no new plan for pager" and is_restored()
+  })
+}
+
+test "a line that joined after the group was found restores it" {
+  with_systems(() => {
+    if each(true, false) {
+      Peers.lines[4].payer = "ann"
+    } else {
+      Peers.lines[4].allowance = "family"
+    }
+
+    expect outcome() == "restored: +5 has joined the group" and is_restored()
+  })
+}
+
+test "a balance that the new system can't hold restores the group" {
+  with_systems(() => {
+    Peers.lines[1].remaining.kilobytes = 1 << 53
+    expect outcome().starts_with("restored: can't freeze +2") and is_restored()
+  })
+}
+
+test "the lines go back in service even if the new system is down" {
+  with_systems(() => {
+    set_peer("new", each(:down, :stall))
+    expect outcome().contains("the lines are back in service") and is_restored()
+  })
+}
+
+test "the lines stay frozen while nobody knows whether the copies are active" {
+  with_systems(() => {
+    Peers.refused = ["activate", "discard"]
+    expect outcome().starts_with("unfinished") and Peers.whereabouts() == "fffOO"
+  })
+}
+
+test "one line that can't be thawed or retired doesn't hold up the others" {
+  with_systems(() => {
+    is_activated = each(true, false)
+    Peers.refused = if is_activated { ["retire +1"] } else { ["activate", "thaw +1"] }
+    expect outcome().starts_with("unfinished")
+    expect Peers.whereabouts() == if is_activated { "nNNOO" } else { "fOOOO" }
+  })
+}
+
+test "whatever fails, the outcome is true" {
+  with_systems(() => {
+    reported = simulate(outcome)
+    if reported == "moved" { expect Peers.whereabouts() == "NNNOO" }
+    if reported.starts_with("restored") { expect is_restored() }
+  })
+}
