@@ -17,8 +17,57 @@ pub type Outcome =
   | unfinished(reason: Text)  // A later run has to settle it.
 
 pub fn Systems.move_group(self, numbers: [Id], move: Move, plans: Plans) -> Outcome {
+  // No line is active in both systems: the copies are activated only while every line is frozen,
+  // and no line is thawed while they might be active.
+  claim before NewSystem.activate(_, activated) {
+    activated == move
+      and OldSystem.thaw never called
+      and every number in numbers { OldSystem.freeze(_, number, move) returned _ }
+  }
+
+  claim before OldSystem.thaw(_, _, _) {
+    NewSystem.activate never called or NewSystem.discard(_, move) returned :discarded
+  }
+
+  // Nobody is lost, and only copies that were checked go into service.
+  claim before OldSystem.retire(_, _, _) {
+    NewSystem.activate(_, move) returned _ or NewSystem.discard(_, move) returned :active
+  }
+
+  claim before NewSystem.activate(_, _) {
+    any Systems.prepare_copies(_, copied, prepared, _) returned _ {
+      prepared == move
+        and copied.size == numbers.size
+        and (every i in 0..numbers.size { copied[i].number == numbers[i] })
+        and every record in copied {
+          any OldSystem.freeze(_, _, _) returned frozen { frozen == record }
+        }
+    }
+  }
+
+  // The outcome is true of the whole group.
+  claim if result is :moved {
+    every number in numbers { OldSystem.retire(_, number, move) returned _ }
+  }
+
+  claim if result is :restored(_) {
+    NewSystem.discard(_, move) returned :discarded and every number in numbers {
+      OldSystem.freeze(_, number, _) never called or OldSystem.thaw(_, number, move) returned _
+    }
+  }
+
   var records = List<OldLine>()
   for index, number in numbers {
+    invariant records.size == index
+    invariant every record in records {
+      any OldSystem.freeze(_, _, _) returned frozen { frozen == record }
+    }
+
+    invariant every i in 0..index { records[i].number == numbers[i] }
+    invariant every other in numbers {
+      numbers[..index].has(other) or OldSystem.freeze(_, other, _) never called
+    }
+
     record = @source.freeze(number, move) catch trouble {
       // A freeze that failed may still have been carried out.
       return @call_off(numbers[..index + 1], move, trouble.reason)
@@ -38,6 +87,15 @@ pub fn Systems.move_group(self, numbers: [Id], move: Move, plans: Plans) -> Outc
 
 // Creates inactive copies of a group's frozen records, and checks what the new system has stored.
 fn Systems.prepare_copies(self, records: [OldLine], move: Move, plans: Plans) {
+  claim if succeeds {
+    any translation.translate(translated, _, _) returned sent {
+      translated == records
+        and any NewSystem.copies(_, checked) returned stored {
+          checked == move and stored.has_same_records(sent)
+        }
+    }
+  }
+
   allowances = @read_links(records)
   copies = translation.translate(records, allowances, plans) catch obsolete {
     fail Trouble { reason: "no new plan for {obsolete.plan}" }
@@ -68,6 +126,8 @@ fn Systems.read_links(self, records: [OldLine]) -> List<OldAllowance> {
 }
 
 fn check_members(linked: [Id], members: Set<Id>) {
+  claim succeeds == every number in linked { members.has(number) }
+
   if linked.first_where(number => not members.has(number)) is some(newcomer) {
     fail Trouble { reason: "{newcomer} has joined the group" }
   }
@@ -76,6 +136,10 @@ fn check_members(linked: [Id], members: Set<Id>) {
 // Undoes a move that was never asked to activate. The lines go back in service first, so that they
 // don't depend on a new system that may be down.
 fn Systems.call_off(self, numbers: [Id], move: Move, reason: Str) -> Outcome {
+  claim if result is :restored(_) {
+    every number in numbers { OldSystem.thaw(_, number, move) returned _ }
+  }
+
   @follow(numbers, move, :discarded) catch trouble {
     return :unfinished("{reason}; {trouble.reason}")
   }
@@ -92,6 +156,16 @@ fn Systems.call_off(self, numbers: [Id], move: Move, reason: Str) -> Outcome {
 
 // Ends a move that may have been activated. `reason` is what to report if it wasn't.
 pub fn Systems.settle(self, numbers: [Id], move: Move, reason: Str) -> Outcome {
+  claim before OldSystem.thaw(_, _, thawed) { NewSystem.discard(_, thawed) returned :discarded }
+  claim before OldSystem.retire(_, _, retired) { NewSystem.discard(_, retired) returned :active }
+  claim if result is :moved {
+    every number in numbers { OldSystem.retire(_, number, move) returned _ }
+  }
+
+  claim if result is :restored(_) {
+    every number in numbers { OldSystem.thaw(_, number, move) returned _ }
+  }
+
   fate = @target.discard(move) catch trouble { return :unfinished("{reason}; {trouble.reason}") }
   @follow(numbers, move, fate) catch trouble { return :unfinished("{reason}; {trouble.reason}") }
   match fate {

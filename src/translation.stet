@@ -94,6 +94,10 @@ fn convert(balance: OldBalance) -> NewBalance {
 
 // Whether two sets of copies have the same records, in whatever order.
 pub fn Copies.has_same_records(self, other: Copies) -> Bool {
+  claim if result {
+    is_permutation(@lines, other.lines) and is_permutation(@allowances, other.allowances)
+  }
+
   @lines.sorted_by(line => line.number[..]) == other.lines.sorted_by(line => line.number[..])
     and @allowances.sorted_by(pool => pool.id[..])
       == other.allowances.sorted_by(pool => pool.id[..])
