@@ -4,6 +4,8 @@ import ./lines { Id, Line }
 
 pub data Group { lines: List<Line> }
 
+pub fn Group.numbers(self) -> List<Id> { @lines.map(line => line.number) }
+
 spec fn are_linked(a: Line, b: Line) -> Bool {
   a.payer == b.payer or (a.allowance is not none and a.allowance == b.allowance)
 }

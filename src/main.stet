@@ -5,6 +5,9 @@ import io
 import time
 import ./calls { Trouble }
 import ./groups
+import ./moves { Systems }
+import ./new_system
+import ./night { Run }
 import ./old_system
 import ./plans
 import ./report
@@ -12,11 +15,12 @@ import ./schedule { Rules }
 import ./waves { WaveSize }
 
 // Moves groups of linked lines from the old record system to the new one, in nightly waves.
-// OLD_URL and OLD_TOKEN say how to reach the old system.
+// OLD_URL, OLD_TOKEN, NEW_URL and NEW_TOKEN say how to reach the two systems.
 data Options { command: Command }
 
 type Command =
   | plan(WaveOptions)  // list the waves and the groups that are held back, and change nothing
+  | run(WaveOptions)   // move tonight's wave
 
 data WaveOptions {
   night: time.Date,     // the date that tonight's wave goes by
@@ -46,12 +50,27 @@ fn show_plan(rules: Rules) {
   io.write_stdout(report.printable(report.waves(nights.waves) + report.held(nights.held)))
 }
 
+fn start_run() -> Run {
+  Run.new(Systems { source: old_system.connect(), target: new_system.connect() })
+}
+
+fn carry_out(command: Command) -> u8 {
+  match command {
+    :plan(options) => {
+      show_plan(read_rules(options))
+      0
+    }
+    :run(options) => {
+      var run = start_run()
+      run.move_wave(read_rules(options))
+      run.verdict.exit_code
+    }
+  }
+}
+
 fn main() -> u8 {
   options = cli.read<Options>("cutover") catch e { return cli.report(e) }
   with Http = client.new_pool(quiet: true) {
-    :plan(wave) = options.command
-    show_plan(read_rules(wave)) catch e { return io.report(2, "cutover: {e}") }
+    carry_out(options.command) catch e { io.report(2, "cutover: {e}") }
   }
-
-  0
 }

@@ -1,7 +1,7 @@
 // These tests run the real main against fakes of both systems, on a simulated network and clock.
 import server/scenarios {
   Behavior, CommandResult, Peers, peer_address, run_command, set_peer, set_peer_behavior,
-  write_file,
+  start_command, write_file,
 }
 import ./fakes { plan_table }
 
@@ -85,5 +85,69 @@ test "an old system that's down is reported" {
     set_peer("old", :down)
     result = run_command(arguments("plan"))
     expect result.exit_code == 2 and result.stdout == ""
+  })
+}
+
+// ## Running a wave
+
+test "each night moves one wave, however often it's run" {
+  with_systems(() => {
+    expect run_command(arguments("run")) == printed(0, [
+      "moved +1 +2 +3",
+      "moved +4",
+      "groups: 2 moved, 0 restored, 0 unfinished, 1 waiting, 0 held",
+    ])
+    expect run_command(arguments("run"))
+      == printed(0, ["groups: 0 moved, 0 restored, 0 unfinished, 1 waiting, 0 held"])
+    expect Peers.whereabouts() == "NNNNO"
+
+    expect run_command(arguments("run", night: "2027-03-02"))
+      == printed(0, ["moved +5", "groups: 1 moved, 0 restored, 0 unfinished, 0 waiting, 0 held"])
+    expect Peers.whereabouts() == "NNNNN"
+  })
+}
+
+test "the report names what was moved, restored and blocked" {
+  with_systems(() => {
+    Peers.lines[0].plan = "pager"
+    Peers.refused = ["create +4"]
+    expect run_command(arguments("run")) == printed(1, [
+      "restored +4: can't create the copies: the peer refused it: 422",
+      "moved +5",
+      "held +1 +2 +3: no new plan for pager",
+      "obsolete plan pager blocks 1 group, 3 lines",
+      "groups: 1 moved, 1 restored, 0 unfinished, 0 waiting, 1 held",
+    ])
+    expect Peers.whereabouts() == "OOOON"
+    expect Peers.lines[..3].all(line => line.move is none)  // They were never even frozen.
+  })
+}
+
+test "a group that always fails doesn't keep the others waiting" {
+  with_systems(() => {
+    Peers.refused = ["create +1"]
+    expect run_command(arguments("run", wave_size: 3)).exit_code == 1
+    expect Peers.whereabouts() == "OOOOO"
+
+    expect run_command(arguments("run", wave_size: 3, night: "2027-03-02")).exit_code == 0
+    expect Peers.whereabouts() == "OOONN"
+  })
+}
+
+test "the wave stops at a move that's unfinished" {
+  with_systems(() => {
+    Peers.refused = ["retire +2"]
+    result = run_command(arguments("run"))
+    expect result.exit_code == 3
+      and result.stdout.starts_with("unfinished +1 +2 +3: can't retire +2")
+    expect Peers.whereabouts() == "NnNOO"
+  })
+}
+
+test "the wave stops between groups if nobody is reading the report" {
+  with_systems(() => {
+    process = start_command(arguments("run"))
+    process.close_output()
+    expect process.wait_for_exit(1m) == 1 and Peers.whereabouts() == "NNNOO"
   })
 }

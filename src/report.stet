@@ -1,8 +1,8 @@
-// The words of the report. Each function returns lines of it.
+// The words of the report.
 import printf
-import ./groups { Group }
 import ./lines { Id }
-import ./schedule { Held }
+import ./moves { Outcome }
+import ./schedule { Held, Schedule }
 import ./waves { Wave }
 
 pub fn waves(waves: [Wave]) -> List<Text> {
@@ -10,17 +10,36 @@ pub fn waves(waves: [Wave]) -> List<Text> {
   for index, wave in waves {
     tonight = if index == 0 { " (tonight)" } else { "" }
     report.push("wave {index + 1}{tonight}: {size_of(wave.groups.size, wave.line_count)}")
-    for group in wave.groups { report.push("  {numbers(group)}") }
+    for group in wave.groups { report.push("  {group.numbers().join(" ")}") }
   }
 
   report
+}
+
+pub fn outcome(numbers: [Id], outcome: Outcome) -> Text {
+  group = numbers.join(" ")
+  match outcome {
+    :moved => "moved {group}"
+    :restored(why) => "restored {group}: {why}"
+    :unfinished(why) => "unfinished {group}: {why}"
+  }
+}
+
+// `outcomes` are those of the groups in tonight's wave that were tried.
+pub fn summary(outcomes: [Outcome], nights: Schedule) -> Text {
+  moved = outcomes.count(tried => tried is :moved)
+  restored = outcomes.count(tried => tried is :restored(_))
+  unfinished = outcomes.count(tried => tried is :unfinished(_))
+  waiting = nights.waves.sum(wave => wave.groups.size) - outcomes.size
+  "groups: {moved} moved, {restored} restored, {unfinished} unfinished, "
+    + "{waiting} waiting, {nights.held.size} held"
 }
 
 // Names each group that stays behind, and then each obsolete plan, with the worst first.
 pub fn held(all_held: [Held]) -> List<Text> {
   var report = List<Text>(), blocked_sizes = Map<Id, List<Int>>()
   for held in all_held {
-    report.push("held {numbers(held.group)}: {reason(held)}")
+    report.push("held {held.group.numbers().join(" ")}: {reason(held)}")
     if held.obstacle is :obsolete_plans(plans) {
       for plan in plans {
         blocked_sizes.get_or_insert(plan, []).push(held.group.lines.size)
@@ -42,8 +61,6 @@ fn reason(held: Held) -> Text {
     :larger_than_wave => "its {held.group.lines.size} lines don't fit in a wave"
   }
 }
-
-fn numbers(group: Group) -> Text { group.lines.map(line => line.number).join(" ") }
 
 fn size_of(groups: Int, lines: Int) -> Text {
   "{groups.with_noun("group", "groups")}, {lines.with_noun("line", "lines")}"
