@@ -37,6 +37,7 @@ good. Only the lines of an active one are in service.
 
 | Call | What it does |
 |-|-|
+| `GET /imports` | Gives `{"inactive": [MOVE, …]}`. |
 | `PUT /imports/MOVE` | Creates the import, inactive. If it exists, nothing changes, and if it was discarded the answer is 409. |
 | `GET /imports/MOVE` | Gives the copies as they're stored, in any order. |
 | `POST /imports/MOVE/activate` | Activates all of its lines at once, unless it was discarded. It gives `{"state": "active"}` or `{"state": "discarded"}`. |

@@ -147,6 +147,10 @@ fn Systems.change(edit self, action: Str, number: Str, move: Str) -> FakeRespons
 
 fn Systems.respond_as_new(edit self, request: PeerRequest) -> FakeResponse {
   match request.route {
+    ["GET", "imports"] => {
+      inactive = @imports.keys().filter(move => @imports[move].state == "inactive")
+      FakeResponse { body: json.object().put("inactive", inactive).finish() }
+    }
     ["PUT", "imports", move] => {
       var sent = sent_import(request)
       if @loses_a_second { sent.lines[0].remaining.seconds -= 1 }

@@ -20,7 +20,8 @@ data Options { command: Command }
 
 type Command =
   | plan(WaveOptions)  // list the waves and the groups that are held back, and change nothing
-  | run(WaveOptions)   // move tonight's wave
+  | run(WaveOptions)   // recover, and then move tonight's wave
+  | recover            // finish or undo the moves that were cut short
 
 data WaveOptions {
   night: time.Date,     // the date that tonight's wave goes by
@@ -63,6 +64,11 @@ fn carry_out(command: Command) -> u8 {
     :run(options) => {
       var run = start_run()
       run.move_wave(read_rules(options))
+      run.verdict.exit_code
+    }
+    :recover => {
+      var run = start_run()
+      _ = run.recover()
       run.verdict.exit_code
     }
   }

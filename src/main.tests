@@ -1,7 +1,8 @@
 // These tests run the real main against fakes of both systems, on a simulated network and clock.
+import tasks
 import server/scenarios {
   Behavior, CommandResult, Peers, peer_address, run_command, set_peer, set_peer_behavior,
-  start_command, write_file,
+  start_command, wait, write_file,
 }
 import ./fakes { plan_table }
 
@@ -149,5 +150,133 @@ test "the wave stops between groups if nobody is reading the report" {
     process = start_command(arguments("run"))
     process.close_output()
     expect process.wait_for_exit(1m) == 1 and Peers.whereabouts() == "NNNOO"
+  })
+}
+
+// ## Recovering
+
+test "a move that was activated is finished, and one that wasn't is undone" {
+  with_systems(() => {
+    Peers.refused = ["activate", "discard"]
+    expect run_command(arguments("run")).exit_code == 3 and Peers.whereabouts() == "fffOO"
+    expect run_command("recover").exit_code == 3 and Peers.whereabouts() == "fffOO"
+
+    Peers.refused = ["retire +2"]
+    expect run_command("recover")
+      == printed(0, ["restored +1 +2 +3: an earlier move was cut short"])
+    expect Peers.whereabouts() == "OOOOO" and Peers.inactive_imports() == 0
+
+    expect run_command(arguments("run")).exit_code == 3 and Peers.whereabouts() == "NnNOO"
+    expect run_command(arguments("run")).exit_code == 3 and Peers.whereabouts() == "NnNOO"
+
+    Peers.refused = []
+    expect run_command(arguments("run")) == printed(0, [
+      "moved +1 +2 +3",
+      "moved +4",
+      "groups: 1 moved, 0 restored, 0 unfinished, 1 waiting, 0 held",
+    ])
+    expect run_command("recover") == printed(0, []) and Peers.whereabouts() == "NNNNO"
+  })
+}
+
+test "copies that couldn't be discarded are discarded later" {
+  with_systems(() => {
+    Peers.loses_a_second = true
+    Peers.refused = ["discard"]
+    expect run_command(arguments("run")).exit_code == 3
+    expect Peers.whereabouts() == "OOOOO" and Peers.inactive_imports() == 1
+
+    Peers.refused = []
+    expect run_command("recover").exit_code == 0 and Peers.inactive_imports() == 0
+  })
+}
+
+test "a line that someone else froze is left alone, and holds its group" {
+  with_systems(() => {
+    Peers.lines[1].state = "frozen"
+    Peers.lines[1].move = "fraud-desk"
+    result = run_command(arguments("run"))
+    expect result.stdout.contains("held +1 +2 +3: some of its lines are frozen")
+    expect result.exit_code == 0 and Peers.whereabouts() == "OfONN"
+  })
+}
+
+test "nothing is frozen if the new system is down from the start" {
+  with_systems(() => {
+    set_peer("new", each(:down, :status(401)))
+    expect run_command(arguments("run")).exit_code == 2
+    expect Peers.lines.all(line => line.move is none)
+  })
+}
+
+test "a killed run's freeze that arrives during the next run is undone" {
+  with_systems(() => {
+    set_peer_behavior("old", Behavior { path: "/freeze", response: :slow(10s) })
+    killed = start_command(arguments("run"))
+    wait(1s)
+    killed.signal(:kill)
+
+    result = run_command(arguments("run"))
+    expect result.stdout.contains("restored +1: an earlier move was cut short")
+    expect result.exit_code == 1 and Peers.whereabouts() == "OOONO"
+  })
+}
+
+// ## Failures and races
+// The fakes check at every call that nobody is active twice, left behind or given the wrong
+// balance.
+
+fn expect_a_true_report(result: CommandResult) {
+  for line in result.stdout.lines() {
+    if line == "moved +1 +2 +3" { expect Peers.whereabouts().starts_with("NNN") }
+    if line == "moved +4" { expect Peers.whereabouts()[3] == 'N' }
+  }
+}
+
+// Does what an operator would do once the trouble is over.
+fn expect_the_wave_can_be_finished() {
+  expect run_command("recover").exit_code == 0
+  expect Peers.whereabouts() is "OOOOO" | "NNNOO" | "OOONO" | "NNNNO"
+  expect Peers.inactive_imports() == 0
+
+  expect run_command(arguments("run")).exit_code == 0 and Peers.whereabouts() == "NNNNO"
+}
+
+test "whatever fails, each group ends up wholly moved or wholly restored" {
+  set_time_limit(120s)
+  with_systems(() => {
+    result = simulate(() => run_command(arguments("run")))
+    expect_a_true_report(result)
+    if result.exit_code == 0 { expect Peers.whereabouts() == "NNNNO" }
+    expect_the_wave_can_be_finished()
+  })
+}
+
+test "whatever fails while a group is being restored or recovered, it can be settled" {
+  set_time_limit(120s)
+  with_systems(() => {
+    Peers.refused = ["activate"]
+    _ = simulate(() => (run_command(arguments("run", wave_size: 3)), run_command("recover")))
+    Peers.refused = []
+    expect_the_wave_can_be_finished()
+  })
+}
+
+test "runs that overlap on unreliable systems keep the rules" (head_start_ms: u8, is_flaky: Bool) {
+  set_time_limit(120s)
+  with_systems(() => {
+    for peer in ["old", "new"] {
+      set_peer(peer, if is_flaky { :flaky(40) } else { :slow(10ms) })
+    }
+
+    results = tasks.map_index(3, index => {
+      wait(1ms * head_start_ms * index)
+      run_command(if index == 2 { "recover" } else { arguments("run") })
+    })
+
+    for peer in ["old", "new"] { set_peer(peer, :ok) }
+    wait(1m)  // Late calls arrive in this time.
+    for result in results { expect_a_true_report(result) }
+    expect_the_wave_can_be_finished()
   })
 }

@@ -24,6 +24,16 @@ pub fn NewSystem.copies(self, move: Move) -> Copies {
   })
 }
 
+data Listing is Json { inactive: List<Text> }
+
+// Returns this program's moves whose copies have been neither activated nor discarded.
+pub fn NewSystem.undecided_moves(self) -> List<Move> {
+  calls.describing("list the new system's imports", () => {
+    names = @api.request("/imports", calls.get()).parse_json<Listing>().inactive
+    names.filter_map(name => Move.named(name))
+  })
+}
+
 // How a move's copies ended up. Once they have a fate, it never changes.
 pub type Fate = active | discarded
 

@@ -1,8 +1,8 @@
-// One run's work: tonight's wave, and the report of how it went.
+// One run's work: what earlier runs left unfinished, tonight's wave, and the report of both.
 import io
 import uuid
 import ./groups
-import ./lines { Id, Move }
+import ./lines { Id, Line, Move }
 import ./moves { Outcome, Systems }
 import ./report
 import ./schedule { Rules }
@@ -11,6 +11,7 @@ import ./schedule { Rules }
 pub table Verdict | exit_code: u8 {
   complete        | 0
   incomplete      | 1
+  not_started     | 2
   unsettled       | 3
 }
 
@@ -22,9 +23,50 @@ pub type Run {
 
 pub fn Run.new(take systems: Systems) -> Run { Run { systems } }
 
+pub fn Run.recover(edit self) {
+  _ = @settle_leftovers() catch trouble { @complain(:not_started, "{trouble}") }
+}
+
+// Settles every move that has left lines frozen or copies undecided. If there was none, it returns
+// the lines that it read, since they're still up to date.
+fn Run.settle_leftovers(edit self) -> List<Line>? {
+  undecided = @systems.target.undecided_moves()
+  lines = @systems.source.lines()
+  leftovers = leftover_moves(lines, undecided)
+  for move, numbers in leftovers {
+    outcome = @systems.settle(numbers, move, "an earlier move was cut short")
+    @report_outcome(
+      if numbers.is_empty() { ["the copies of {move.name()}"] } else { numbers },
+      outcome,
+    )
+  }
+
+  if leftovers.is_empty() { lines } else { none }
+}
+
+// Returns the moves that need settling, with the lines that each was the last to freeze.
+fn leftover_moves(lines: [Line], undecided: [Move]) -> Map<Move, List<Id>> {
+  var leftovers = Map<Move, List<Id>>()
+  for move in undecided { leftovers[move] = [] }
+  for line in lines {
+    if line.state is :frozen and line.last_move() is some(move) { leftovers[move] = [] }
+  }
+
+  for line in lines {
+    if line.last_move() is some(move) and edit leftovers.get(move) is some(numbers) {
+      numbers.push(line.number)
+    }
+  }
+
+  leftovers
+}
+
 pub fn Run.move_wave(edit self, rules: Rules) {
-  all_groups = groups.find(@systems.source.lines())
-  nights = schedule.make(all_groups, rules)
+  lines = (@settle_leftovers() else @systems.source.lines()) catch trouble {
+    return @complain(:not_started, "{trouble}")
+  }
+
+  nights = schedule.make(groups.find(lines), rules)
 
   var outcomes = List<Outcome>()
   for group in nights.waves[0].groups {
@@ -42,6 +84,13 @@ pub fn Run.move_wave(edit self, rules: Rules) {
     @worsen(:incomplete)
   }
 
+  // A killed run's last freeze may have arrived after this run looked, and be why a group failed.
+  if @verdict is not :unsettled and outcomes.any(outcome => outcome is :restored(_)) {
+    _ = @settle_leftovers() catch trouble {
+      @complain(:unsettled, "lines may still be frozen: {trouble}")
+    }
+  }
+
   @print(report.held(nights.held) + [report.summary(outcomes, nights)])
 }
 
@@ -54,10 +103,14 @@ fn Run.report_outcome(edit self, numbers: [Id], outcome: Outcome) {
 fn Run.print(edit self, lines: [Text]) {
   if @is_report_lost { return }
   io.write_stdout(report.printable(lines)) catch e {
-    Log.line("cutover: the report is incomplete: {e}")
     @is_report_lost = true
-    @worsen(:incomplete)
+    @complain(:incomplete, "the report is incomplete: {e}")
   }
+}
+
+fn Run.complain(edit self, verdict: Verdict, message: LogLine) {
+  Log.line("cutover: {message}")
+  @worsen(verdict)
 }
 
 fn Run.worsen(edit self, verdict: Verdict) {
