@@ -68,7 +68,7 @@ fn carry_out(command: Command) -> u8 {
     }
     :recover => {
       var run = start_run()
-      _ = run.recover()
+      run.recover()
       run.verdict.exit_code
     }
   }

@@ -153,6 +153,18 @@ test "the wave stops between groups if nobody is reading the report" {
   })
 }
 
+test "a signal stops the wave once the group in hand has moved" {
+  with_systems(() => {
+    set_peer_behavior("old", Behavior { path: "/freeze", response: :slow(2s) })
+    process = start_command(arguments("run"))
+    wait(3s)
+    process.signal(each(:int, :term, :hup))
+    expect process.wait_for_exit(1m) == 1 and Peers.whereabouts() == "NNNOO"
+    expect process.stdout()
+      == "moved +1 +2 +3\ngroups: 1 moved, 0 restored, 0 unfinished, 2 waiting, 0 held\n"
+  })
+}
+
 // ## Recovering
 
 test "a move that was activated is finished, and one that wasn't is undone" {

@@ -1,7 +1,8 @@
 // One run's work: what earlier runs left unfinished, tonight's wave, and the report of both.
 import io
+import sockets
 import uuid
-import ./groups
+import ./groups { Group }
 import ./lines { Id, Line, Move }
 import ./moves { Outcome, Systems }
 import ./report
@@ -67,19 +68,7 @@ pub fn Run.move_wave(edit self, rules: Rules) {
   }
 
   nights = schedule.make(groups.find(lines), rules)
-
-  var outcomes = List<Outcome>()
-  for group in nights.waves[0].groups {
-    // Nobody else is taken out of service while a system is failing, or with no record of it.
-    if @verdict is :unsettled or @is_report_lost { break }
-
-    numbers = group.numbers()
-    move = Move { night: rules.night, token: uuid.v4(Random.bytes(16)) }
-    outcome = @systems.move_group(numbers, move, rules.plans)
-    @report_outcome(numbers, outcome)
-    outcomes.push(outcome)
-  }
-
+  outcomes = @move_groups(nights.waves[0].groups, rules)
   if outcomes.count(outcome => outcome is :moved) < nights.waves[0].groups.size {
     @worsen(:incomplete)
   }
@@ -92,6 +81,30 @@ pub fn Run.move_wave(edit self, rules: Rules) {
   }
 
   @print(report.held(nights.held) + [report.summary(outcomes, nights)])
+}
+
+// Moves the groups one at a time, and returns the outcomes of those that it tried. A signal waits
+// for the end of a move, since stopping sooner would leave lines out of service.
+fn Run.move_groups(edit self, wave: [Group], rules: Rules) -> List<Outcome> {
+  sockets.receive_signals([:int, :term, :hup], signals => {
+    var outcomes = List<Outcome>()
+    for group in wave {
+      // Nobody else is taken out of service while a system is failing, or with no record of it.
+      if @verdict is :unsettled or @is_report_lost { break }
+      if signals.next(wait: 0s) is not none {
+        @complain(:incomplete, "stopped by a signal")
+        break
+      }
+
+      numbers = group.numbers()
+      move = Move { night: rules.night, token: uuid.v4(Random.bytes(16)) }
+      outcome = @systems.move_group(numbers, move, rules.plans)
+      @report_outcome(numbers, outcome)
+      outcomes.push(outcome)
+    }
+
+    outcomes
+  })
 }
 
 fn Run.report_outcome(edit self, numbers: [Id], outcome: Outcome) {
