@@ -7,8 +7,8 @@ A *move* is one attempt to move one group. The command names it by its night and
 
 ## The old system
 A line is `active`, `frozen` or `retired`, and only an active one is in service. Its `allowance` is
-the shared one that it draws on, if any. Its `move` is the last one that froze it, if any, and stays
-on the record when the line is thawed or retired.
+the shared one that it draws on, if any. Its `move` is the last one that froze or thawed it, if any,
+and stays on the record when the line is retired.
 
     {"number": "+15550101", "state": "active", "plan": "talk", "payer": "ann", "allowance": "family",
      "remaining": {"minutes": 12, "kilobytes": 2048}}
@@ -19,7 +19,7 @@ on the record when the line is thawed or retired.
 | `GET /payer?id=ID` | Gives `{"lines": [NUMBER, …]}`: all the lines that it pays for. |
 | `GET /allowance?id=ID` | Gives `{"lines": [NUMBER, …], "remaining": {…}}` for a shared allowance. |
 | `POST /freeze` | Freezes an active line, and gives its record. If this move has frozen it already, it only gives the record. Otherwise, or if this move has thawed it, the answer is 409. |
-| `POST /thaw` | Makes the line active, if this move has it frozen. The answer is 200 either way, even for an unknown line, and from then on this move can't freeze it. |
+| `POST /thaw` | Makes the line active if this move has it frozen, or only sets its `move` if it's active already. Any other line is left alone, but the answer is always 200, and from then on this move can't freeze it. |
 | `POST /retire` | Retires, for good, a line that this move froze. For any other the answer is 409. |
 
 Each POST has the body `{"number": NUMBER, "move": MOVE}`.

@@ -135,7 +135,10 @@ fn Systems.change(edit self, action: Str, number: Str, move: Str) -> FakeRespons
       line.state = "frozen"
       line.move = move
     }
-    "thaw" => if is_held { line.state = "active" }
+    "thaw" => if is_held or line.state == "active" {
+      line.state = "active"
+      line.move = move
+    }
     "retire" if line.state != "active" and line.move == move => line.state = "retired"
     else => return status(409)
   }

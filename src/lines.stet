@@ -14,7 +14,7 @@ pub data Line is Json {
   plan: Id,
   payer: Id,
   allowance: Id? = none,  // the shared allowance that it draws on
-  move: Text? = none,     // the name of the last move that froze it
+  move: Text? = none,     // the name of the last move that froze or thawed it
 }
 
 // One attempt to move one group. Its name has its night, so that a later run can tell from the old

@@ -126,7 +126,7 @@ test "the report names what was moved, restored and blocked" {
 
 test "a group that always fails doesn't keep the others waiting" {
   with_systems(() => {
-    Peers.refused = ["create +1"]
+    Peers.refused = [each("create +1", "freeze +1")]
     expect run_command(arguments("run", wave_size: 3)).exit_code == 1
     expect Peers.whereabouts() == "OOOOO"
 

@@ -45,7 +45,7 @@ fn Run.settle_leftovers(edit self) -> List<Line>? {
   if leftovers.is_empty() { lines } else { none }
 }
 
-// Returns the moves that need settling, with the lines that each was the last to freeze.
+// Returns the moves that need settling, with the lines that each was the last to touch.
 fn leftover_moves(lines: [Line], undecided: [Move]) -> Map<Move, List<Id>> {
   var leftovers = Map<Move, List<Id>>()
   for move in undecided { leftovers[move] = [] }
