@@ -14,6 +14,11 @@ import ./report
 import ./schedule { Rules }
 import ./waves { WaveSize }
 
+// Lines are only switched by the two functions whose claims say when they may be.
+claim never uses new_system.NewSystem.activate except [Systems.move_group]
+claim never uses old_system.OldSystem.thaw except [Systems.move_group, Systems.settle]
+claim never uses old_system.OldSystem.retire except [Systems.move_group, Systems.settle]
+
 // Moves groups of linked lines from the old record system to the new one, in nightly waves.
 // OLD_URL, OLD_TOKEN, NEW_URL and NEW_TOKEN say how to reach the two systems.
 data Options { command: Command }
@@ -46,6 +51,8 @@ fn read_rules(options: WaveOptions) -> Rules {
 }
 
 fn show_plan(rules: Rules) {
+  claim never uses calls.write
+
   lines = old_system.connect().lines()
   nights = schedule.make(groups.find(lines), rules)
   io.write_stdout(report.printable(report.waves(nights.waves) + report.held(nights.held)))
