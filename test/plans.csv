@@ -1,0 +1,4 @@
+old_plan,new_plan
+talk,Basic
+surf,Plus
+travel,Roaming
