@@ -1,7 +1,7 @@
 # Notes
 
 ## Open questions
-- **What do the two systems' APIs look like?** SPEC.md doesn't say, so this project defines them.
+- **What do the two systems' APIs look like?** SPEC.md doesn't say, so API.md defines them.
   The rules below rest on two things that it asks of the real systems: the new one activates a
   group's copies all at once, and both refuse a late call for a move that has been called off.
 - **Does "exactly" cover a change of units?** We take it that the old system counts minutes and
@@ -18,3 +18,22 @@
 4. My remaining minutes and data carry over exactly, and a shared allowance carries over once.
 5. No more lines move in a night than the wave allows, even if the command is run again.
 6. The report never calls a group moved or restored unless it is.
+
+## Other rules
+- The largest groups go first, and each takes the earliest wave that has room.
+- A restored group is tried again by another run that night. On later nights it goes after the
+  groups that haven't been tried, so that it can't keep them waiting.
+- A restored group's place in the wave isn't given to another group.
+- A group is restored if, once it's frozen, it turns out to have a new member or an obsolete plan.
+- A negative balance carries over as it is. One that isn't whole, or that doesn't fit in 64 bits
+  in the new units, restores its group.
+- A group is held if some of its lines have already moved, or someone else has frozen one.
+- A table of plans that lists an old plan twice, or has an empty name, is refused.
+- A call is tried up to six times, for up to 30 s each.
+- Nothing more is frozen after a move is unfinished, or once the report can't be written.
+- A run that has restored a group recovers once more at its end, in case a killed run's freeze
+  arrived late.
+- Recovery undoes a move that hasn't been activated, even one that another run is still making. So
+  overlapping runs are safe, but may restore each other's groups. "Restored" means that one attempt
+  was undone, and another may then move the group.
+- The report's last line counts the wave's groups, and not those that recovery settled.
