@@ -63,7 +63,6 @@ pub fn Systems.move_group(self, numbers: [Id], move: Move, plans: Plans) -> Outc
       any OldSystem.freeze(_, _, _) returned frozen { frozen == record }
     }
 
-    invariant every i in 0..index { records[i].number == numbers[i] }
     invariant every other in numbers {
       numbers[..index].has(other) or OldSystem.freeze(_, other, _) never called
     }
