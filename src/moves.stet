@@ -25,13 +25,14 @@ pub fn Systems.move_group(self, numbers: [Id], move: Move, plans: Plans) -> Outc
       and every number in numbers { OldSystem.freeze(_, number, move) returned _ }
   }
 
-  claim before OldSystem.thaw(_, _, _) {
-    NewSystem.activate never called or NewSystem.discard(_, move) returned :discarded
+  claim before OldSystem.thaw(_, _, thawed) {
+    thawed == move
+      and (NewSystem.activate never called or NewSystem.discard(_, move) returned :discarded)
   }
 
   // Nobody is lost, and only copies that were checked go into service.
-  claim before OldSystem.retire(_, _, _) {
-    NewSystem.activate(_, move) returned _ or NewSystem.discard(_, move) returned :active
+  claim before OldSystem.retire(_, _, retired) {
+    NewSystem.activate(_, retired) returned _ or NewSystem.discard(_, retired) returned :active
   }
 
   claim before NewSystem.activate(_, _) {
