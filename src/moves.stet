@@ -30,7 +30,13 @@ pub fn Systems.move_group(self, numbers: [Id], move: Move, plans: Plans) -> Outc
       and (NewSystem.activate never called or NewSystem.discard(_, move) returned :discarded)
   }
 
-  // Nobody is lost, and only copies that were checked go into service.
+  // Links and shared balances are only read once they can no longer change.
+  claim before Systems.read_links(_, _) {
+    OldSystem.thaw never called
+      and every number in numbers { OldSystem.freeze(_, number, move) returned _ }
+  }
+
+  // Nobody is lost or left behind, and only copies that were checked go into service.
   claim before OldSystem.retire(_, _, retired) {
     NewSystem.activate(_, retired) returned _ or NewSystem.discard(_, retired) returned :active
   }
@@ -40,9 +46,10 @@ pub fn Systems.move_group(self, numbers: [Id], move: Move, plans: Plans) -> Outc
       prepared == move
         and copied.size == numbers.size
         and (every i in 0..numbers.size { copied[i].number == numbers[i] })
-        and every record in copied {
+        and (every record in copied {
           any OldSystem.freeze(_, _, _) returned frozen { frozen == record }
-        }
+        })
+        and is_whole_group(copied)
     }
   }
 
@@ -87,6 +94,7 @@ pub fn Systems.move_group(self, numbers: [Id], move: Move, plans: Plans) -> Outc
 
 // Creates inactive copies of a group's frozen records, and checks what the new system has stored.
 fn Systems.prepare_copies(self, records: [OldLine], move: Move, plans: Plans) {
+  claim if succeeds { is_whole_group(records) }
   claim if succeeds {
     any translation.translate(translated, _, _) returned sent {
       translated == records
@@ -107,16 +115,50 @@ fn Systems.prepare_copies(self, records: [OldLine], move: Move, plans: Plans) {
   }
 }
 
+spec fn are_among(numbers: [Id], records: [OldLine]) -> Bool {
+  every number in numbers {
+    any record in records { record.number == number }
+  }
+}
+
+spec fn pays_only_for(payer: Id, records: [OldLine]) -> Bool {
+  any OldSystem.lines_paid_by(_, asked) returned linked {
+    asked == payer and are_among(linked, records)
+  }
+}
+
+spec fn is_shared_only_by(id: Id, records: [OldLine]) -> Bool {
+  any OldSystem.allowance(_, asked) returned answer {
+    asked == id and are_among(answer.lines, records)
+  }
+}
+
+// Whether the old system has said that nobody else has the payer or the allowance of any of these.
+spec fn is_whole_group(records: [OldLine]) -> Bool {
+  every record in records {
+    pays_only_for(record.payer, records)
+      and if record.allowance is some(id) { is_shared_only_by(id, records) }
+  }
+}
+
 // Returns the group's shared allowances. The group was found before it was frozen, so this also
 // checks that nobody else has been linked to it since.
 fn Systems.read_links(self, records: [OldLine]) -> List<OldAllowance> {
+  claim if succeeds { is_whole_group(records) }
+
   members = Set.of(records.map(record => record.number))
-  for payer in Set.of(records.map(record => record.payer)) {
+  payers = Set.of(records.map(record => record.payer))
+  for payer in payers {
+    invariant every done in payers { _rest.has(done) or pays_only_for(done, records) }
+
     check_members(@source.lines_paid_by(payer), members)
   }
 
   var allowances = List<OldAllowance>()
-  for id in Set.of(records.filter_map(record => record.allowance)) {
+  ids = Set.of(records.filter_map(record => record.allowance))
+  for id in ids {
+    invariant every done in ids { _rest.has(done) or is_shared_only_by(done, records) }
+
     allowance = @source.allowance(id)
     check_members(allowance.lines, members)
     allowances.push(OldAllowance { id, remaining: allowance.remaining })

@@ -3,7 +3,7 @@ import io
 import time
 import uuid
 import server/scenarios { Behavior, Peers, run_command, set_peer, set_peer_behavior }
-import ./fakes { OldRecord }
+import ./fakes { Units }
 
 with scenarios, Peers = fakes.small_company()
 
@@ -79,12 +79,20 @@ test "a plan that became obsolete after the group was found restores it" {
   })
 }
 
-test "a line that joined after the group was found restores it" {
+// Puts +1 on an allowance of its own, so that the family has two allowances as well as two payers.
+fn add_second_allowance() {
+  Peers.lines[0].allowance = "extra"
+  Peers.pools["extra"] = Units { minutes: 30, kilobytes: -4 }
+}
+
+test "a line that joined any payer or allowance after the group was found restores it" {
   with_systems(() => {
+    add_second_allowance()
+    member = Peers.lines[each(0..3)]
     if each(true, false) {
-      Peers.lines[4].payer = "ann"
+      Peers.lines[4].payer = member.payer
     } else {
-      Peers.lines[4].allowance = "family"
+      Peers.lines[4].allowance = member.allowance
     }
 
     expect outcome() == "restored: +5 has joined the group" and is_restored()
