@@ -36,9 +36,11 @@ data Import is Json {
 pub shared type Systems {
   pub lines: List<OldRecord>,
   pub pools: Map<Text, Units>,
-  pub refused: List<Text> = [],       // the `summary` of each call to answer with 422
-  pub loses_a_second: Bool = false,   // whether the new system stores its copies wrongly
-  thawed: Set<(Text, Text)> = Set(),  // numbers and moves
+  pub refused: List<Text> = [],           // the `summary` of each call to answer with 422
+  pub loses_a_second: Bool = false,       // whether the new system stores a line wrongly
+  pub loses_a_shared_byte: Bool = false,  // whether it stores an allowance wrongly
+  pub is_in_use: Bool = false,            // whether the active lines use minutes between calls
+  thawed: Set<(Text, Text)> = Set(),      // numbers and moves
   imports: Map<Text, Import> = Map(),
 }
 
@@ -72,6 +74,8 @@ pub Systems is Peers {
     if request.header("authorization") != "Bearer {request.peer}-token" { return status(401) }
 
     if @refused.has(summary(request)) { return status(422) }
+
+    if @is_in_use { @use_minutes() }
 
     response = if request.peer == "old" {
       @respond_as_old(request)
@@ -121,6 +125,14 @@ fn Systems.respond_as_old(edit self, request: PeerRequest) -> FakeResponse {
   FakeResponse { body }
 }
 
+fn Systems.use_minutes(edit self) {
+  for edit line in @lines {
+    if line.state != "active" { continue }
+    line.remaining.minutes -= 1
+    if line.allowance is some(id) { @pools[id].minutes -= 1 }
+  }
+}
+
 fn Systems.numbers(self, is_wanted: fn(OldRecord) -> Bool) -> List<Text> {
   @lines.filter(is_wanted).map(line => line.number)
 }
@@ -157,6 +169,7 @@ fn Systems.respond_as_new(edit self, request: PeerRequest) -> FakeResponse {
     ["PUT", "imports", move] => {
       var sent = sent_import(request)
       if @loses_a_second { sent.lines[0].remaining.seconds -= 1 }
+      if @loses_a_shared_byte { sent.allowances[0].remaining.bytes -= 1 }
       status(if @imports.get_or_insert(move, sent).state == "discarded" { 409 } else { 201 })
     }
     ["GET", "imports", move] => {
@@ -195,6 +208,11 @@ fn in_small_units(units: Units) -> SmallUnits {
 
 fn Systems.check_rules(self) {
   live_pools = @imports_in("active").flat_map(stored => stored.allowances)
+  for pool in live_pools {
+    // No allowance goes ahead of its lines.
+    expect @lines.any(line => line.allowance == pool.id and line.state != "active")
+  }
+
   for line in @lines {
     copies = @live_copies(line.number)
     if copies.is_empty() {
@@ -239,6 +257,10 @@ pub fn Systems.whereabouts(self) -> Text {
       else => if @live_copies(line.number).is_empty() { "f" } else { "n" }
     })
     .join("")
+}
+
+pub fn Systems.live_pool_names(self) -> List<Text> {
+  @imports_in("active").flat_map(stored => stored.allowances.map(pool => pool.id)).sorted()
 }
 
 pub fn Systems.inactive_imports(self) -> Int { @imports_in("inactive").size }

@@ -50,6 +50,7 @@ pub fn Systems.move_group(self, numbers: [Id], move: Move, plans: Plans) -> Outc
           any OldSystem.freeze(_, _, _) returned frozen { frozen == record }
         })
         and is_whole_group(copied)
+        and holds_exact_copies(move, copied, plans)
     }
   }
 
@@ -92,17 +93,24 @@ pub fn Systems.move_group(self, numbers: [Id], move: Move, plans: Plans) -> Outc
   :moved
 }
 
+// Whether the new system has shown that it holds these lines and their allowances, and nothing
+// else, with the plans that the table gives and with nothing gained or lost.
+spec fn holds_exact_copies(move: Move, records: [OldLine], plans: Plans) -> Bool {
+  any translation.translate(_, pools, _) returned sent {
+    are_allowances_of(pools, records)
+      and translation.is_faithful(sent, records, pools, plans)
+      and any NewSystem.copies(_, checked) returned stored {
+        checked == move
+          and is_permutation(stored.lines, sent.lines)
+          and is_permutation(stored.allowances, sent.allowances)
+      }
+  }
+}
+
 // Creates inactive copies of a group's frozen records, and checks what the new system has stored.
 fn Systems.prepare_copies(self, records: [OldLine], move: Move, plans: Plans) {
   claim if succeeds { is_whole_group(records) }
-  claim if succeeds {
-    any translation.translate(translated, _, _) returned sent {
-      translated == records
-        and any NewSystem.copies(_, checked) returned stored {
-          checked == move and stored.has_same_records(sent)
-        }
-    }
-  }
+  claim if succeeds { holds_exact_copies(move, records, plans) }
 
   allowances = @read_links(records)
   copies = translation.translate(records, allowances, plans) catch obsolete {
@@ -141,10 +149,27 @@ spec fn is_whole_group(records: [OldLine]) -> Bool {
   }
 }
 
+spec fn was_read(pool: OldAllowance) -> Bool {
+  any OldSystem.allowance(_, asked) returned answer {
+    asked == pool.id and answer.remaining == pool.remaining
+  }
+}
+
+// Whether these are the allowances that the lines draw on, each once and with its true balance.
+spec fn are_allowances_of(pools: [OldAllowance], records: [OldLine]) -> Bool {
+  (every record in records {
+    if record.allowance is some(id) { pools.count(pool => pool.id == id) == 1 }
+  })
+    and every pool in pools {
+      was_read(pool) and any record in records { record.allowance == pool.id }
+    }
+}
+
 // Returns the group's shared allowances. The group was found before it was frozen, so this also
 // checks that nobody else has been linked to it since.
 fn Systems.read_links(self, records: [OldLine]) -> List<OldAllowance> {
   claim if succeeds { is_whole_group(records) }
+  claim if succeeds { are_allowances_of(result, records) }
 
   members = Set.of(records.map(record => record.number))
   payers = Set.of(records.map(record => record.payer))
@@ -156,12 +181,34 @@ fn Systems.read_links(self, records: [OldLine]) -> List<OldAllowance> {
 
   var allowances = List<OldAllowance>()
   ids = Set.of(records.filter_map(record => record.allowance))
+  prove every record in records { pays_only_for(record.payer, records) }
+  prove every record in records {
+    if record.allowance is some(id) { ids.has(id) }
+  }
+
+  prove every id in ids {
+    any record in records { record.allowance == id }
+  }
+
   for id in ids {
     invariant every done in ids { _rest.has(done) or is_shared_only_by(done, records) }
+    invariant every pool in allowances { was_read(pool) and ids.has(pool.id) }
+    invariant every other in ids {
+      allowances.count(pool => pool.id == other) == if _rest.has(other) { 0 } else { 1 }
+    }
 
     allowance = @source.allowance(id)
     check_members(allowance.lines, members)
+    prove are_among(allowance.lines, records)
+    prove is_shared_only_by(id, records)
     allowances.push(OldAllowance { id, remaining: allowance.remaining })
+  }
+
+  prove every id in ids { is_shared_only_by(id, records) }
+  prove every id in ids { allowances.count(pool => pool.id == id) == 1 }
+  prove every record in records { pays_only_for(record.payer, records) }
+  prove every record in records {
+    if record.allowance is some(id) { is_shared_only_by(id, records) }
   }
 
   allowances

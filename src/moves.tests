@@ -85,6 +85,28 @@ fn add_second_allowance() {
   Peers.pools["extra"] = Units { minutes: 30, kilobytes: -4 }
 }
 
+test "each of a group's allowances carries over, once" {
+  with_systems(() => {
+    add_second_allowance()
+    expect outcome() == "moved" and Peers.live_pool_names() == ["extra", "family"]
+  })
+}
+
+test "a shared balance that was stored wrongly is never activated" {
+  with_systems(() => {
+    Peers.loses_a_shared_byte = true
+    expect outcome() == "restored: the new system's copies differ from those that were sent"
+    expect is_restored()
+  })
+}
+
+test "what's used while the group is being frozen isn't carried over" {
+  with_systems(() => {
+    Peers.is_in_use = true
+    expect outcome() == "moved" and Peers.pools["family"].minutes < 500
+  })
+}
+
 test "a line that joined any payer or allowance after the group was found restores it" {
   with_systems(() => {
     add_second_allowance()
