@@ -36,4 +36,6 @@
 - Recovery undoes a move that hasn't been activated, even one that another run is still making. So
   overlapping runs are safe, but may restore each other's groups. "Restored" means that one attempt
   was undone, and another may then move the group.
+- Recovery restores and names the whole group, even the lines that the move hadn't reached, apart
+  from any that someone else has frozen or retired.
 - The report's last line counts the wave's groups, and not those that recovery settled.

@@ -40,6 +40,7 @@ pub shared type Systems {
   pub loses_a_second: Bool = false,       // whether the new system stores a line wrongly
   pub loses_a_shared_byte: Bool = false,  // whether it stores an allowance wrongly
   pub is_in_use: Bool = false,            // whether the active lines use minutes between calls
+  pub page_delay: Duration = 0s,          // how long a page of the list takes to come back
   thawed: Set<(Text, Text)> = Set(),      // numbers and moves
   imports: Map<Text, Import> = Map(),
 }
@@ -56,6 +57,11 @@ pub fn small_company() -> Systems {
     ],
     pools: Map.of_pairs([("family", Units { minutes: 500, kilobytes: 1_000_001 })]),
   }
+}
+
+// Has three groups whose lines alternate, so that each is spread over several pages of the list.
+pub fn scattered_lines() -> List<OldRecord> {
+  List.filled_by(7, i => OldRecord { number: "+{i + 1}", payer: ["ann", "bob", "cy"][i % 3] })
 }
 
 pub const plan_table = "old_plan,new_plan\ntalk,Basic\nsurf,Plus\n"
@@ -112,7 +118,8 @@ fn Systems.respond_as_old(edit self, request: PeerRequest) -> FakeResponse {
     ["GET", "lines"] => {
       last_seen = request.query.get("after") else ""
       rest = @lines.filter(line => line.number > last_seen).sorted_by(line => line.number[..])
-      json.encode(Page { lines: copy rest.first_items(page_size) })
+      page = Page { lines: copy rest.first_items(page_size) }
+      return FakeResponse { body: json.encode(page), delay_ms: @page_delay.ms() }
     }
     ["GET", "payer"] => json.encode(Members { lines: @numbers(line => line.payer == id) })
     ["GET", "allowance"] => {
@@ -206,6 +213,10 @@ fn in_small_units(units: Units) -> SmallUnits {
   SmallUnits { seconds: units.minutes * 60, bytes: units.kilobytes * 1024 }
 }
 
+fn are_linked(a: OldRecord, b: OldRecord) -> Bool {
+  a.payer == b.payer or (a.allowance is not none and a.allowance == b.allowance)
+}
+
 fn Systems.check_rules(self) {
   live_pools = @imports_in("active").flat_map(stored => stored.allowances)
   for pool in live_pools {
@@ -233,8 +244,7 @@ fn Systems.check_rules(self) {
     ]
 
     for other in @lines {
-      if other.payer == line.payer
-          or (line.allowance is not none and other.allowance == line.allowance) {
+      if are_linked(line, other) {
         expect not @live_copies(other.number).is_empty()  // Nobody is left behind.
       }
     }
@@ -244,6 +254,22 @@ fn Systems.check_rules(self) {
         == [NewPool { id, remaining: in_small_units(@pools[id]) }]
     }
   }
+}
+
+// ## What tests can ask
+
+// The numbers of everyone who can be reached from this line, found the slow way.
+pub fn Systems.group_of(self, number: Str) -> List<Text> {
+  var found = @lines.filter(line => line.number == number)
+  for _ in @lines {
+    found = @lines.filter(other => found.any(member => are_linked(member, other)))
+  }
+
+  found.map(member => member.number)
+}
+
+pub fn Systems.are_all(self, numbers: [Text], state: Str) -> Bool {
+  @lines.all(line => line.state == state or not numbers.has(line.number))
 }
 
 // Has a letter for each line, for where it's in service: O for the old system and N for the new.

@@ -16,8 +16,8 @@ import ./waves { WaveSize }
 
 // Lines are only switched by the two functions whose claims say when they may be.
 claim never uses new_system.NewSystem.activate except [Systems.move_group]
-claim never uses old_system.OldSystem.thaw except [Systems.move_group, Systems.settle]
-claim never uses old_system.OldSystem.retire except [Systems.move_group, Systems.settle]
+claim never uses old_system.OldSystem.thaw except [Systems.move_group, Systems.recover]
+claim never uses old_system.OldSystem.retire except [Systems.move_group, Systems.recover]
 
 // Moves groups of linked lines from the old record system to the new one, in nightly waves.
 // OLD_URL, OLD_TOKEN, NEW_URL and NEW_TOKEN say how to reach the two systems.

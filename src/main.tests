@@ -229,8 +229,26 @@ test "a killed run's freeze that arrives during the next run is undone" {
     killed.signal(:kill)
 
     result = run_command(arguments("run"))
-    expect result.stdout.contains("restored +1: an earlier move was cut short")
+    expect result.stdout.contains("restored +1 +2 +3: an earlier move was cut short")
     expect result.exit_code == 1 and Peers.whereabouts() == "OOONO"
+  })
+}
+
+test "a group that's activated while recovery reads the list is finished in full" {
+  with_systems(() => {
+    Peers.lines = fakes.scattered_lines()
+    Peers.refused = ["retire +1", "retire +4", "retire +7"]
+
+    // Recovery reads the page with +1 before the move begins, and the others once it has ended.
+    Peers.page_delay = 10s
+    recovery = start_command("recover")
+    wait(1s)
+    Peers.page_delay = 0s
+    expect run_command(arguments("run")).exit_code == 3 and Peers.whereabouts() == "nOOnOOn"
+    Peers.refused = []
+
+    expect recovery.wait_for_exit(1m) == 0 and recovery.stdout() == "moved +1 +4 +7\n"
+    expect Peers.whereabouts() == "NOONOON"
   })
 }
 
@@ -238,16 +256,34 @@ test "a killed run's freeze that arrives during the next run is undone" {
 // The fakes check at every call that nobody is active twice, left behind or given the wrong
 // balance.
 
-fn expect_a_true_report(result: CommandResult) {
+// Checks each line that calls a group moved or restored. Returns the last word on each group.
+fn expect_a_true_report(result: CommandResult) -> Map<List<Text>, Text> {
+  var last_words = Map<List<Text>, Text>()
   for line in result.stdout.lines() {
-    if line == "moved +1 +2 +3" { expect Peers.whereabouts().starts_with("NNN") }
-    if line == "moved +4" { expect Peers.whereabouts()[3] == 'N' }
+    (word, some(rest)) = line.cut(':').0.cut(' ') else continue
+    if word is not "moved" | "restored" or rest.starts_with("the copies of") { continue }
+
+    numbers = rest.words().map(number => Text(number))
+    expect numbers == Peers.group_of(numbers[0])
+    if word == "moved" { expect Peers.are_all(numbers, "retired") }
+    last_words[numbers] = word
+  }
+
+  last_words
+}
+
+// With no other run at work, a group that was restored has to be still in service.
+fn expect_a_true_report_of_a_lone_run(result: CommandResult) {
+  for numbers, word in expect_a_true_report(result) {
+    if word == "restored" { expect Peers.are_all(numbers, "active") }
   }
 }
 
 // Does what an operator would do once the trouble is over.
 fn expect_the_wave_can_be_finished() {
-  expect run_command("recover").exit_code == 0
+  recovery = run_command("recover")
+  expect recovery.exit_code == 0
+  expect_a_true_report_of_a_lone_run(recovery)
   expect Peers.whereabouts() is "OOOOO" | "NNNOO" | "OOONO" | "NNNNO"
   expect Peers.inactive_imports() == 0
 
@@ -258,7 +294,7 @@ test "whatever fails, each group ends up wholly moved or wholly restored" {
   set_time_limit(120s)
   with_systems(() => {
     result = simulate(() => run_command(arguments("run")))
-    expect_a_true_report(result)
+    expect_a_true_report_of_a_lone_run(result)
     if result.exit_code == 0 { expect Peers.whereabouts() == "NNNNO" }
     expect_the_wave_can_be_finished()
   })
@@ -268,7 +304,11 @@ test "whatever fails while a group is being restored or recovered, it can be set
   set_time_limit(120s)
   with_systems(() => {
     Peers.refused = ["activate"]
-    _ = simulate(() => (run_command(arguments("run", wave_size: 3)), run_command("recover")))
+    (run, recovery) = simulate(() => {
+      (run_command(arguments("run", wave_size: 3)), run_command("recover"))
+    })
+
+    for result in [run, recovery] { expect_a_true_report_of_a_lone_run(result) }
     Peers.refused = []
     expect_the_wave_can_be_finished()
   })
@@ -288,7 +328,7 @@ test "runs that overlap on unreliable systems keep the rules" (head_start_ms: u8
 
     for peer in ["old", "new"] { set_peer(peer, :ok) }
     wait(1m)  // Late calls arrive in this time.
-    for result in results { expect_a_true_report(result) }
+    for result in results { _ = expect_a_true_report(result) }
     expect_the_wave_can_be_finished()
   })
 }

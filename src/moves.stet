@@ -3,6 +3,7 @@
 // The new system's import decides a move: it's either activated or discarded, whichever is asked
 // first, and that's final. The old lines stay frozen until the answer is known, and then follow it.
 import ./calls { Trouble }
+import ./leftovers { Leftover }
 import ./lines { Id, Move }
 import ./new_system { Fate, NewSystem }
 import ./old_system { OldSystem }
@@ -243,19 +244,55 @@ fn Systems.call_off(self, numbers: [Id], move: Move, reason: Str) -> Outcome {
   }
 }
 
-// Ends a move that may have been activated. `reason` is what to report if it wasn't.
-pub fn Systems.settle(self, numbers: [Id], move: Move, reason: Str) -> Outcome {
+// Ends a move whose activation failed, and so may have been carried out. `reason` is what to report
+// if it wasn't.
+fn Systems.settle(self, numbers: [Id], move: Move, reason: Str) -> Outcome {
+  fate = @target.discard(move) catch trouble { return :unfinished("{reason}; {trouble.reason}") }
+  @conclude(numbers, move, fate, reason)
+}
+
+// Ends a move that an earlier run began. Returns the lines that the outcome is about.
+pub fn Systems.recover(self, leftover: Leftover) -> (List<Id>, Outcome) {
   claim before OldSystem.thaw(_, _, thawed) { NewSystem.discard(_, thawed) returned :discarded }
   claim before OldSystem.retire(_, _, retired) { NewSystem.discard(_, retired) returned :active }
+  claim if result.1 is :moved {
+    (every number in result.0 { OldSystem.retire(_, number, leftover.move) returned _ })
+      and any NewSystem.copies(_, read) returned stored {
+        read == leftover.move and is_permutation(result.0, stored.lines.map(line => line.number))
+      }
+  }
+
+  claim if result.1 is :restored(_) {
+    result.0 == leftover.numbers
+      and every number in result.0 { OldSystem.thaw(_, number, leftover.move) returned _ }
+  }
+
+  reason = "an earlier move was cut short"
+  {
+    fate = @target.discard(leftover.move)
+
+    // The list of lines is read a page at a time, so it may show only part of a move that was made
+    // meanwhile. The copies have all of it.
+    numbers = match fate {
+      :active => @target.copies(leftover.move).lines.map(line => line.number).sorted()
+      :discarded => leftover.numbers
+    }
+
+    (numbers, @conclude(numbers, leftover.move, fate, reason))
+  } catch trouble {
+    (leftover.numbers, :unfinished("{reason}; {trouble.reason}"))
+  }
+}
+
+fn Systems.conclude(self, numbers: [Id], move: Move, fate: Fate, reason: Str) -> Outcome {
   claim if result is :moved {
-    every number in numbers { OldSystem.retire(_, number, move) returned _ }
+    fate is :active and every number in numbers { OldSystem.retire(_, number, move) returned _ }
   }
 
   claim if result is :restored(_) {
-    every number in numbers { OldSystem.thaw(_, number, move) returned _ }
+    fate is :discarded and every number in numbers { OldSystem.thaw(_, number, move) returned _ }
   }
 
-  fate = @target.discard(move) catch trouble { return :unfinished("{reason}; {trouble.reason}") }
   @follow(numbers, move, fate) catch trouble { return :unfinished("{reason}; {trouble.reason}") }
   match fate {
     :active => :moved

@@ -3,6 +3,7 @@ import io
 import sockets
 import uuid
 import ./groups { Group }
+import ./leftovers
 import ./lines { Id, Line, Move }
 import ./moves { Outcome, Systems }
 import ./report
@@ -33,33 +34,16 @@ pub fn Run.recover(edit self) {
 fn Run.settle_leftovers(edit self) -> List<Line>? {
   undecided = @systems.target.undecided_moves()
   lines = @systems.source.lines()
-  leftovers = leftover_moves(lines, undecided)
-  for move, numbers in leftovers {
-    outcome = @systems.settle(numbers, move, "an earlier move was cut short")
+  cut_short = leftovers.find(lines, undecided)
+  for leftover in cut_short {
+    (numbers, outcome) = @systems.recover(leftover)
     @report_outcome(
-      if numbers.is_empty() { ["the copies of {move.name()}"] } else { numbers },
+      if numbers.is_empty() { ["the copies of {leftover.move.name()}"] } else { numbers },
       outcome,
     )
   }
 
-  if leftovers.is_empty() { lines } else { none }
-}
-
-// Returns the moves that need settling, with the lines that each was the last to touch.
-fn leftover_moves(lines: [Line], undecided: [Move]) -> Map<Move, List<Id>> {
-  var leftovers = Map<Move, List<Id>>()
-  for move in undecided { leftovers[move] = [] }
-  for line in lines {
-    if line.state is :frozen and line.last_move() is some(move) { leftovers[move] = [] }
-  }
-
-  for line in lines {
-    if line.last_move() is some(move) and edit leftovers.get(move) is some(numbers) {
-      numbers.push(line.number)
-    }
-  }
-
-  leftovers
+  if cut_short.is_empty() { lines } else { none }
 }
 
 pub fn Run.move_wave(edit self, rules: Rules) {
