@@ -199,6 +199,32 @@ fn Systems.decide(edit self, move: Str, state: Str) -> FakeResponse {
   FakeResponse { body: json.object().put("state", stored.state).finish() }
 }
 
+// ## Moves that were cut short
+
+pub type Stage = partly_frozen | copied | partly_thawed | thawed | activated | partly_retired
+
+pub fn Stage.was_activated(self) -> Bool { self is :activated | :partly_retired }
+
+// Leaves things as a run would that was killed at this stage of moving a group with no allowance.
+pub fn Systems.cut_short(edit self, numbers: [Text], move: Str, stage: Stage) {
+  for number in numbers.first_items(if stage is :partly_frozen { 1 } else { numbers.size }) {
+    _ = @change("freeze", number, move)
+  }
+
+  if stage is :partly_frozen { return }
+  @imports[move] = Import {
+    lines: @lines.filter(line => numbers.has(line.number)).map(line => copy_of(line)),
+    state: if stage.was_activated() { "active" } else { "inactive" },
+  }
+
+  match stage {
+    :partly_thawed => _ = @change("thaw", numbers[0], move)
+    :thawed => for number in numbers { _ = @change("thaw", number, move) }
+    :partly_retired => _ = @change("retire", numbers[0], move)
+    else => {}
+  }
+}
+
 // ## The rules
 
 fn Systems.imports_in(self, state: Str) -> List<Import> {
@@ -211,6 +237,16 @@ fn Systems.live_copies(self, number: Str) -> List<NewRecord> {
 
 fn in_small_units(units: Units) -> SmallUnits {
   SmallUnits { seconds: units.minutes * 60, bytes: units.kilobytes * 1024 }
+}
+
+fn copy_of(line: OldRecord) -> NewRecord {
+  NewRecord {
+    number: line.number,
+    payer: line.payer,
+    plan: if line.plan == "talk" { "Basic" } else { "Plus" },
+    allowance: line.allowance,
+    remaining: in_small_units(line.remaining),
+  }
 }
 
 fn are_linked(a: OldRecord, b: OldRecord) -> Bool {
@@ -233,15 +269,7 @@ fn Systems.check_rules(self) {
 
     expect line.state != "active"  // Nobody is active in both.
     expect line.plan is "talk" | "surf"
-    expect copies == [
-      NewRecord {
-        number: line.number,
-        payer: line.payer,
-        plan: if line.plan == "talk" { "Basic" } else { "Plus" },
-        allowance: line.allowance,
-        remaining: in_small_units(line.remaining),
-      },
-    ]
+    expect copies == [copy_of(line)]
 
     for other in @lines {
       if are_linked(line, other) {

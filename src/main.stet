@@ -63,6 +63,8 @@ fn start_run() -> Run {
 }
 
 fn carry_out(command: Command) -> u8 {
+  claim if succeeds and command is :recover and result == 0 { night.has_recovered() }
+
   match command {
     :plan(options) => {
       show_plan(read_rules(options))

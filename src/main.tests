@@ -4,7 +4,7 @@ import server/scenarios {
   Behavior, CommandResult, Peers, peer_address, run_command, set_peer, set_peer_behavior,
   start_command, wait, write_file,
 }
-import ./fakes { plan_table }
+import ./fakes { Stage, plan_table }
 
 with scenarios, Peers = fakes.small_company()
 
@@ -200,6 +200,52 @@ test "copies that couldn't be discarded are discarded later" {
 
     Peers.refused = []
     expect run_command("recover").exit_code == 0 and Peers.inactive_imports() == 0
+  })
+}
+
+// Cuts a move short for each of the three scattered groups.
+fn cut_short(stages: [Stage]) {
+  Peers.lines = fakes.scattered_lines()
+  for index, stage in stages {
+    move = "2027-02-28_00000000-0000-4000-8000-00000000000{index}"
+    Peers.cut_short(Peers.group_of("+{index + 1}"), move, stage)
+  }
+}
+
+test "every move that was cut short is settled, at whatever stage" {
+  with_systems(() => {
+    stages = [each(Stage.all), each(Stage.all), each(Stage.copied, :activated)]
+    cut_short(stages)
+    result = run_command("recover")
+    expect result.exit_code == 0 and result.stdout.lines().size == 3
+    expect Peers.inactive_imports() == 0
+
+    last_words = expect_a_true_report(result)
+    for index, stage in stages {
+      group = Peers.group_of("+{index + 1}")
+      expect last_words.get(group) == if stage.was_activated() { "moved" } else { "restored" }
+      expect Peers.are_all(group, if stage.was_activated() { "retired" } else { "active" })
+    }
+  })
+}
+
+test "a move that can't be settled gives 3, and doesn't hold up the others" {
+  with_systems(() => {
+    cut_short([:copied, :activated, :partly_frozen])
+    (refusal, whereabouts) =
+      each(("thaw +1", "fNOONOO"), ("retire +5", "ONOOnOO"), ("thaw +3", "ONfONOO"))
+    Peers.refused = [refusal]
+    result = run_command(each("recover", arguments("run")[..]))
+    expect result.exit_code == 3 and Peers.whereabouts() == whereabouts
+    expect_a_true_report_of_a_lone_run(result)
+  })
+}
+
+test "a run settles every move before it begins its wave" {
+  with_systems(() => {
+    cut_short([:copied, :activated, :partly_frozen])
+    expect run_command(arguments("run", wave_size: 5)).exit_code == 0
+    expect Peers.whereabouts() == "NNNNNNN"
   })
 }
 

@@ -3,9 +3,11 @@ import io
 import sockets
 import uuid
 import ./groups { Group }
-import ./leftovers
+import ./leftovers { Leftover }
 import ./lines { Id, Line, Move }
 import ./moves { Outcome, Systems }
+import ./new_system { NewSystem }
+import ./old_system { OldSystem }
 import ./report
 import ./schedule { Rules }
 
@@ -25,18 +27,40 @@ pub type Run {
 
 pub fn Run.new(take systems: Systems) -> Run { Run { systems } }
 
+spec fn was_settled(leftover: Leftover) -> Bool {
+  any Systems.recover(_, tried) returned ending {
+    tried == leftover and ending.1 is not :unfinished(_)
+  }
+}
+
+// Whether both systems were read, and every move that they showed to be cut short was settled.
+pub spec fn has_recovered() -> Bool {
+  any leftovers.find(lines, undecided) returned found {
+    (any OldSystem.lines(_) returned listed { listed == lines })
+      and (any NewSystem.undecided_moves(_) returned listed { listed == undecided })
+      and every leftover in found { was_settled(leftover) }
+  }
+}
+
 pub fn Run.recover(edit self) {
+  claim if @verdict is :complete | :incomplete { has_recovered() }
+
   _ = @settle_leftovers() catch trouble { @complain(:not_started, "{trouble}") }
 }
 
 // Settles every move that has left lines frozen or copies undecided. If there was none, it returns
 // the lines that it read, since they're still up to date.
 fn Run.settle_leftovers(edit self) -> List<Line>? {
+  claim if succeeds { @verdict is :unsettled or has_recovered() }
+
   undecided = @systems.target.undecided_moves()
   lines = @systems.source.lines()
   cut_short = leftovers.find(lines, undecided)
-  for leftover in cut_short {
+  for index, leftover in cut_short {
+    invariant @verdict is :unsettled or every earlier in cut_short[..index] { was_settled(earlier) }
+
     (numbers, outcome) = @systems.recover(leftover)
+    prove outcome is :unfinished(_) or was_settled(leftover)
     @report_outcome(
       if numbers.is_empty() { ["the copies of {leftover.move.name()}"] } else { numbers },
       outcome,
@@ -92,6 +116,8 @@ fn Run.move_groups(edit self, wave: [Group], rules: Rules) -> List<Outcome> {
 }
 
 fn Run.report_outcome(edit self, numbers: [Id], outcome: Outcome) {
+  claim if old @verdict is :unsettled or outcome is :unfinished(_) { @verdict is :unsettled }
+
   if outcome is :unfinished(_) { @worsen(:unsettled) }
   @print([report.outcome(numbers, outcome)])
 }
