@@ -43,4 +43,8 @@ good. Only the lines of an active one are in service.
 | `POST /imports/MOVE/activate` | Activates all of its lines at once, unless it was discarded. It gives `{"state": "active"}` or `{"state": "discarded"}`. |
 | `POST /imports/MOVE/discard` | Discards it, even if it hasn't been created yet, unless it's active. It gives the state too. |
 
-The new system may refuse to create or activate an import, with any 4xx.
+A run also creates one import with no lines, named `turn_` and a random UUID, which it never
+activates. The next run discards it, which tells this one to stop. So the new system has to accept an
+empty import, and `GET /imports` has to show every change that has been answered. So does `GET /lines`.
+
+Otherwise the new system may refuse to create or activate an import, with any 4xx.

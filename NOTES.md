@@ -4,6 +4,8 @@
 - **What do the two systems' APIs look like?** SPEC.md doesn't say, so API.md defines them.
   The rules below rest on two things that it asks of the real systems: the new one activates a
   group's copies all at once, and both refuse a late call for a move that has been called off.
+- **Will the new system accept an import with no lines?** Rule 5 needs one for each run, as API.md
+  says, so that overlapping runs can see each other. If it's refused, `run` gives 2 and moves nobody.
 - **Does "exactly" cover a change of units?** We take it that the old system counts minutes and
   kilobytes of 1,024 bytes, and the new one seconds and bytes, so nothing is ever rounded.
 - **What limits a wave?** We take it to be the number of lines that move in one night.
@@ -16,7 +18,8 @@
    or all restored.
 3. If one of us has a plan that can't be translated, none of us is moved.
 4. My remaining minutes and data carry over exactly, and a shared allowance carries over once.
-5. No more lines move in a night than the wave allows, even if the command is run again.
+5. No more lines move in a night than the wave allows, even if the command is run again, or twice
+   at once.
 6. The report never calls a group moved or restored unless it is.
 
 ## Other rules
@@ -33,9 +36,13 @@
 - Nothing more is frozen after a move is unfinished, or once the report can't be written.
 - A run that has restored a group recovers once more at its end, in case a killed run's freeze
   arrived late.
-- Recovery undoes a move that hasn't been activated, even one that another run is still making. So
-  overlapping runs are safe, but may restore each other's groups. "Restored" means that one attempt
-  was undone, and another may then move the group.
+- A run takes over from any that's still going, which leaves its group in hand or the next one, and
+  stops. A group that's "left" may have been moved by the later run, and counts as waiting. If two
+  start at the same moment, one gives way.
+- If runs of one night are given different wave sizes, each keeps the night's total within its own.
+- Recovery undoes a move that hasn't been activated, even one that another run is still making.
+  "Restored" means that one attempt was undone, and another may then move the group.
+- `recover` doesn't stop a run, and leaves a killed run's empty import for the next run to discard.
 - Recovery restores and names the whole group, even the lines that the move hadn't reached, apart
   from any that someone else has frozen or retired.
 - The report's last line counts the wave's groups, and not those that recovery settled.

@@ -36,12 +36,14 @@ data Import is Json {
 pub shared type Systems {
   pub lines: List<OldRecord>,
   pub pools: Map<Text, Units>,
+  pub wave_size: Int = 4,                 // the most lines that may move in a night
   pub refused: List<Text> = [],           // the `summary` of each call to answer with 422
   pub loses_a_second: Bool = false,       // whether the new system stores a line wrongly
   pub loses_a_shared_byte: Bool = false,  // whether it stores an allowance wrongly
   pub is_in_use: Bool = false,            // whether the active lines use minutes between calls
   pub page_delay: Duration = 0s,          // how long a page of the list takes to come back
   thawed: Set<(Text, Text)> = Set(),      // numbers and moves
+  put_back: Set<(Text, Text)> = Set(),    // those of them whose line hadn't moved at the time
   imports: Map<Text, Import> = Map(),
 }
 
@@ -94,11 +96,15 @@ pub Systems is Peers {
   }
 }
 
+fn is_turn(name: Str) -> Bool { name.starts_with("turn_") }
+
 fn summary(request: PeerRequest) -> Text {
   match request.route {
+    [method, "imports", name, ..] if is_turn(name) => "{method} turn"
     ["POST", action] => "{action} {request.text_at("number")}"
     ["POST", "imports", _, action] => action
     ["PUT", "imports", _] => "create {sent_import(request).lines[0].number}"
+    ["GET", "imports", _] => "read copies"
     else => request.route.first_items(2).join(" ")
   }
 }
@@ -145,7 +151,11 @@ fn Systems.numbers(self, is_wanted: fn(OldRecord) -> Bool) -> List<Text> {
 }
 
 fn Systems.change(edit self, action: Str, number: Str, move: Str) -> FakeResponse {
-  if action == "thaw" { @thawed.add((number, move)) }
+  if action == "thaw" {
+    @thawed.add((number, move))
+    if @live_copies(number).is_empty() { @put_back.add((number, move)) }
+  }
+
   edit line = @lines.first_where(each_line => each_line.number == number)
     else return status(if action == "thaw" { 200 } else { 409 })
   is_held = line.state == "frozen" and line.move == move
@@ -175,8 +185,11 @@ fn Systems.respond_as_new(edit self, request: PeerRequest) -> FakeResponse {
     }
     ["PUT", "imports", move] => {
       var sent = sent_import(request)
-      if @loses_a_second { sent.lines[0].remaining.seconds -= 1 }
-      if @loses_a_shared_byte { sent.allowances[0].remaining.bytes -= 1 }
+      if not is_turn(move) {
+        if @loses_a_second { sent.lines[0].remaining.seconds -= 1 }
+        if @loses_a_shared_byte { sent.allowances[0].remaining.bytes -= 1 }
+      }
+
       status(if @imports.get_or_insert(move, sent).state == "discarded" { 409 } else { 201 })
     }
     ["GET", "imports", move] => {
@@ -253,7 +266,21 @@ fn are_linked(a: OldRecord, b: OldRecord) -> Bool {
   a.payer == b.payer or (a.allowance is not none and a.allowance == b.allowance)
 }
 
+// A move's name begins with its night.
+fn Systems.lines_moved_by_night(self) -> Map<Text, Int> {
+  var counts = Map<Text, Int>()
+  for move, stored in @imports {
+    if stored.state == "active" {
+      counts.get_or_insert(move.cut('_').0, 0) += stored.lines.size
+    }
+  }
+
+  counts
+}
+
 fn Systems.check_rules(self) {
+  for _, count in @lines_moved_by_night() { expect count <= @wave_size }
+
   live_pools = @imports_in("active").flat_map(stored => stored.allowances)
   for pool in live_pools {
     // No allowance goes ahead of its lines.
@@ -300,6 +327,15 @@ pub fn Systems.are_all(self, numbers: [Text], state: Str) -> Bool {
   @lines.all(line => line.state == state or not numbers.has(line.number))
 }
 
+// Whether an attempt to move this group was undone in full, before the group had moved.
+pub fn Systems.was_restored(self, numbers: [Text]) -> Bool {
+  @put_back.any(((number, move)) => {
+    numbers.has(number)
+      and @imports.get(move)?.state == "discarded"
+      and not @lines.any(line => line.state == "frozen" and line.move == move)
+  })
+}
+
 // Has a letter for each line, for where it's in service: O for the old system and N for the new.
 // A line that's still frozen in the old system has a small letter: n if it's active in the new one,
 // and f if it's out of service.
@@ -317,4 +353,15 @@ pub fn Systems.live_pool_names(self) -> List<Text> {
   @imports_in("active").flat_map(stored => stored.allowances.map(pool => pool.id)).sorted()
 }
 
-pub fn Systems.inactive_imports(self) -> Int { @imports_in("inactive").size }
+// Counts the moves whose copies are neither active nor discarded.
+pub fn Systems.inactive_imports(self) -> Int {
+  @imports.count((name, stored) => stored.state == "inactive" and not is_turn(name))
+}
+
+pub fn Systems.open_turn(edit self, name: Str) { @imports[name] = Import {} }
+
+pub fn Systems.end_turn(edit self, name: Str) { _ = @decide(name, "discarded") }
+
+pub fn Systems.open_turns(self) -> Int {
+  @imports.count((name, stored) => stored.state == "inactive" and is_turn(name))
+}

@@ -19,8 +19,13 @@ fn with_systems(scene: fn()) {
   )
 }
 
-fn arguments(command: Str, wave_size: Int = 4, night: Str = "2027-03-01") -> Text {
-  "{command} --night {night} --wave-size {wave_size} --plans plans.csv"
+fn arguments(
+  command: Str,
+  wave_size: Int = 4,
+  night: Str = "2027-03-01",
+  plans: Str = "plans.csv",
+) -> Text {
+  "{command} --night {night} --wave-size {wave_size} --plans {plans}"
 }
 
 // The result of a command that prints these lines.
@@ -126,6 +131,7 @@ test "the report names what was moved, restored and blocked" {
 
 test "a group that always fails doesn't keep the others waiting" {
   with_systems(() => {
+    Peers.wave_size = 3
     Peers.refused = [each("create +1", "freeze +1")]
     expect run_command(arguments("run", wave_size: 3)).exit_code == 1
     expect Peers.whereabouts() == "OOOOO"
@@ -206,6 +212,7 @@ test "copies that couldn't be discarded are discarded later" {
 // Cuts a move short for each of the three scattered groups.
 fn cut_short(stages: [Stage]) {
   Peers.lines = fakes.scattered_lines()
+  Peers.wave_size = 7
   for index, stage in stages {
     move = "2027-02-28_00000000-0000-4000-8000-00000000000{index}"
     Peers.cut_short(Peers.group_of("+{index + 1}"), move, stage)
@@ -267,6 +274,18 @@ test "nothing is frozen if the new system is down from the start" {
   })
 }
 
+test "nothing is frozen by a run that can't take its turn" {
+  with_systems(() => {
+    // This run can't end its turn, which does no harm by itself.
+    Peers.refused = ["POST turn"]
+    expect run_command(arguments("run", wave_size: 1)).exit_code == 0 and Peers.open_turns() == 1
+
+    Peers.refused = [each("PUT turn", "POST turn", "GET imports")]
+    expect run_command(arguments("run")).exit_code == 2
+    expect Peers.lines[..3].all(line => line.move is none)
+  })
+}
+
 test "a killed run's freeze that arrives during the next run is undone" {
   with_systems(() => {
     set_peer_behavior("old", Behavior { path: "/freeze", response: :slow(10s) })
@@ -298,6 +317,23 @@ test "a group that's activated while recovery reads the list is finished in full
   })
 }
 
+test "a run that's been overtaken stops, and doesn't call a group restored that has moved" {
+  with_systems(() => {
+    // By the time this run gets the page with the family on it, the next run has moved them.
+    Peers.page_delay = 10s
+    overtaken = start_command(arguments("run"))
+    wait(1s)
+    Peers.page_delay = 0s
+    expect run_command(arguments("run", wave_size: 3)).exit_code == 0
+
+    expect overtaken.wait_for_exit(1m) == 1 and Peers.whereabouts() == "NNNOO"
+    expect overtaken.stdout().lines() == [
+      "left +1 +2 +3: another run has taken over",
+      "groups: 0 moved, 0 restored, 0 unfinished, 3 waiting, 0 held",
+    ]
+  })
+}
+
 // ## Failures and races
 // The fakes check at every call that nobody is active twice, left behind or given the wrong
 // balance.
@@ -312,6 +348,7 @@ fn expect_a_true_report(result: CommandResult) -> Map<List<Text>, Text> {
     numbers = rest.words().map(number => Text(number))
     expect numbers == Peers.group_of(numbers[0])
     if word == "moved" { expect Peers.are_all(numbers, "retired") }
+    if word == "restored" { expect Peers.was_restored(numbers) }
     last_words[numbers] = word
   }
 
@@ -334,6 +371,7 @@ fn expect_the_wave_can_be_finished() {
   expect Peers.inactive_imports() == 0
 
   expect run_command(arguments("run")).exit_code == 0 and Peers.whereabouts() == "NNNNO"
+  expect Peers.open_turns() == 0
 }
 
 test "whatever fails, each group ends up wholly moved or wholly restored" {
@@ -376,5 +414,29 @@ test "runs that overlap on unreliable systems keep the rules" (head_start_ms: u8
     wait(1m)  // Late calls arrive in this time.
     for result in results { _ = expect_a_true_report(result) }
     expect_the_wave_can_be_finished()
+  })
+}
+
+// Returns the commands for two runs that have no group in common: +4 can only move by the first
+// one's table, and +5 by the second's. The night has room for one of them.
+fn rival_runs() -> List<Text> {
+  Peers.wave_size = 1
+  write_file("talk.csv", "old_plan,new_plan\ntalk,Basic\n")
+  write_file("surf.csv", "old_plan,new_plan\nsurf,Plus\n")
+  ["talk.csv", "surf.csv"].map(plans => arguments("run", wave_size: 1, plans: plans))
+}
+
+test "runs with different tables share the night's limit, however far apart they start" {
+  with_systems(() => {
+    commands = rival_runs()
+    for peer in ["old", "new"] { set_peer(peer, :slow(10ms)) }
+    head_start = 5ms * each(0..40)
+    results = tasks.map_index(2, index => {
+      wait(head_start * index)
+      run_command(commands[index])
+    })
+
+    for result in results { _ = expect_a_true_report(result) }
+    expect Peers.whereabouts() is "OOONO" | "OOOON"
   })
 }

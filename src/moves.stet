@@ -5,19 +5,35 @@
 import ./calls { Trouble }
 import ./leftovers { Leftover }
 import ./lines { Id, Move }
-import ./new_system { Fate, NewSystem }
+import ./new_system { Fate, NewSystem, Turn }
 import ./old_system { OldSystem }
 import ./plans { Plans }
 import ./translation { Copies, OldAllowance, OldLine }
+import ./turns
 
 pub data Systems { source: OldSystem, target: NewSystem }
 
 pub type Outcome =
   | moved
   | restored(reason: Text)
+  | left(reason: Text)        // It was undone, but another run may have moved the group.
   | unfinished(reason: Text)  // A later run has to settle it.
 
-pub fn Systems.move_group(self, numbers: [Id], move: Move, plans: Plans) -> Outcome {
+const taken_over = "another run has taken over"
+
+// Moves a group, or else makes sure that it has stayed. An attempt also fails, and is undone, if a
+// later run has moved the group already.
+pub fn Systems.move_in_turn(self, numbers: [Id], move: Move, plans: Plans, turn: Turn) -> Outcome {
+  outcome = @move_group(numbers, move, plans, turn)
+  :restored(reason) = outcome else return outcome
+  is_open = turns.is_open(@target, turn) catch trouble {
+    return :unfinished("{reason}; the attempt was undone, but {trouble.reason}")
+  }
+
+  if is_open { outcome } else { :left(taken_over) }
+}
+
+fn Systems.move_group(self, numbers: [Id], move: Move, plans: Plans, turn: Turn) -> Outcome {
   // No line is active in both systems: the copies are activated only while every line is frozen,
   // and no line is thawed while they might be active.
   claim before NewSystem.activate(_, activated) {
@@ -85,7 +101,10 @@ pub fn Systems.move_group(self, numbers: [Id], move: Move, plans: Plans) -> Outc
     records.push(record)
   }
 
-  @prepare_copies(records, move, plans) catch trouble {
+  {
+    if not turns.is_open(@target, turn) { fail Trouble { reason: taken_over } }
+    @prepare_copies(records, move, plans)
+  } catch trouble {
     return @call_off(numbers, move, trouble.reason)
   }
 

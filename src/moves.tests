@@ -7,14 +7,18 @@ import ./fakes { Units }
 
 with scenarios, Peers = fakes.small_company()
 
+const turn_token = uuid.Uuid { high: 1, low: 2 }
+
 fn move_family() -> u8 {
   {
     systems = Systems { source: old_system.connect(), target: new_system.connect() }
     move = Move { night: time.date(Clock.now()), token: uuid.v4(Random.bytes(16)) }
+    turn = Turn.with_token(turn_token)
     io.write_stdout(
-      match systems.move_group(["+1", "+2", "+3"], move, plans.parse(fakes.plan_table)) {
+      match systems.move_in_turn(["+1", "+2", "+3"], move, plans.parse(fakes.plan_table), turn) {
         :moved => "moved"
         :restored(reason) => "restored: {reason}"
+        :left(reason) => "left: {reason}"
         :unfinished(reason) => "unfinished: {reason}"
       }
     )
@@ -26,6 +30,7 @@ fn move_family() -> u8 {
 }
 
 fn with_systems(scene: fn()) {
+  Peers.open_turn("turn_{turn_token}")
   variables = fakes.variables()
   scenarios.run(
     move_family,
@@ -56,7 +61,7 @@ test "a refusal at any step restores the whole group" {
         "GET payer",
         "GET allowance",
         "create +1",
-        "GET imports",
+        "read copies",
         "activate",
       ),
     ]
@@ -139,6 +144,17 @@ test "the lines stay frozen while nobody knows whether the copies are active" {
   with_systems(() => {
     Peers.refused = ["activate", "discard"]
     expect outcome().starts_with("unfinished") and Peers.whereabouts() == "fffOO"
+  })
+}
+
+test "a group is only called restored if this run still has its turn" {
+  with_systems(() => {
+    Peers.refused = ["GET imports"]
+    expect outcome().contains("the attempt was undone, but can't list") and is_restored()
+
+    Peers.refused = []
+    Peers.end_turn("turn_{turn_token}")
+    expect outcome() == "left: another run has taken over" and is_restored()
   })
 }
 

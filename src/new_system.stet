@@ -1,6 +1,7 @@
 // The system that the lines move to. API.md describes its calls.
 import error
 import json { Json }
+import uuid
 import web
 import ./calls
 import ./lines { Move }
@@ -26,12 +27,15 @@ pub fn NewSystem.copies(self, move: Move) -> Copies {
 
 data Listing is Json { inactive: List<Text> }
 
+fn NewSystem.inactive_imports(self) -> List<Text> {
+  calls.describing("list the new system's imports", () => {
+    @api.request("/imports", calls.get()).parse_json<Listing>().inactive
+  })
+}
+
 // Returns this program's moves whose copies have been neither activated nor discarded.
 pub fn NewSystem.undecided_moves(self) -> List<Move> {
-  calls.describing("list the new system's imports", () => {
-    names = @api.request("/imports", calls.get()).parse_json<Listing>().inactive
-    names.filter_map(name => Move.named(name))
-  })
+  @inactive_imports().filter_map(name => Move.named(name))
 }
 
 // How a move's copies ended up. Once they have a fate, it never changes.
@@ -53,5 +57,31 @@ pub fn NewSystem.activate(self, move: Move) {
 pub fn NewSystem.discard(self, move: Move) -> Fate {
   calls.describing("discard the copies", () => {
     @api.request("/imports/{move.name()}/discard", calls.write("POST")).parse_json<Decision>().state
+  })
+}
+
+// The empty import that stands for a run's right to move groups. turns.stet says how it's used.
+pub type Turn { name: Text }
+
+pub Turn is Ordered
+
+const turn_prefix = "turn_"
+
+pub fn Turn.with_token(token: uuid.Uuid) -> Turn { Turn { name: "{turn_prefix}{token}" } }
+
+pub fn NewSystem.begin_turn(self, turn: Turn) {
+  calls.describing("begin this run's turn", () => {
+    nothing = json.encode(Copies { lines: [] })
+    _ = @api.request("/imports/{turn.name}", calls.write("PUT", nothing))
+  })
+}
+
+pub fn NewSystem.open_turns(self) -> List<Turn> {
+  @inactive_imports().filter(name => name.starts_with(turn_prefix)).map(name => Turn { name })
+}
+
+pub fn NewSystem.end_turn(self, turn: Turn) {
+  calls.describing("end a run's turn", () => {
+    _ = @api.request("/imports/{turn.name}/discard", calls.write("POST"))
   })
 }

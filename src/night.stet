@@ -6,10 +6,11 @@ import ./groups { Group }
 import ./leftovers { Leftover }
 import ./lines { Id, Line, Move }
 import ./moves { Outcome, Systems }
-import ./new_system { NewSystem }
+import ./new_system { NewSystem, Turn }
 import ./old_system { OldSystem }
 import ./report
 import ./schedule { Rules }
+import ./turns
 
 // How a run went, from best to worst.
 pub table Verdict | exit_code: u8 {
@@ -71,18 +72,28 @@ fn Run.settle_leftovers(edit self) -> List<Line>? {
 }
 
 pub fn Run.move_wave(edit self, rules: Rules) {
-  lines = (@settle_leftovers() else @systems.source.lines()) catch trouble {
-    return @complain(:not_started, "{trouble}")
-  }
+  turn = turns.new()
+  @move_wave_in_turn(rules, turn) catch trouble { @complain(:not_started, "{trouble}") }
 
+  // This only tidies up, since the next run would end the turn anyway.
+  @systems.target.end_turn(turn) catch trouble { Log.line("cutover: {trouble}") }
+}
+
+// Fails only before any move has begun.
+fn Run.move_wave_in_turn(edit self, rules: Rules, turn: Turn) {
+  turns.take_over(@systems.target, turn)
+  lines = @settle_leftovers() else @systems.source.lines()
   nights = schedule.make(groups.find(lines), rules)
-  outcomes = @move_groups(nights.waves[0].groups, rules)
+  outcomes = @move_groups(nights.waves[0].groups, rules, turn)
   if outcomes.count(outcome => outcome is :moved) < nights.waves[0].groups.size {
     @worsen(:incomplete)
   }
 
   // A killed run's last freeze may have arrived after this run looked, and be why a group failed.
-  if @verdict is not :unsettled and outcomes.any(outcome => outcome is :restored(_)) {
+  // A run that has taken over sees to that itself, and this would undo its move.
+  if @verdict is not :unsettled
+      and outcomes.any(outcome => outcome is :restored(_))
+      and not outcomes.any(outcome => outcome is :left(_)) {
     _ = @settle_leftovers() catch trouble {
       @complain(:unsettled, "lines may still be frozen: {trouble}")
     }
@@ -93,7 +104,7 @@ pub fn Run.move_wave(edit self, rules: Rules) {
 
 // Moves the groups one at a time, and returns the outcomes of those that it tried. A signal waits
 // for the end of a move, since stopping sooner would leave lines out of service.
-fn Run.move_groups(edit self, wave: [Group], rules: Rules) -> List<Outcome> {
+fn Run.move_groups(edit self, wave: [Group], rules: Rules, turn: Turn) -> List<Outcome> {
   sockets.receive_signals([:int, :term, :hup], signals => {
     var outcomes = List<Outcome>()
     for group in wave {
@@ -106,9 +117,10 @@ fn Run.move_groups(edit self, wave: [Group], rules: Rules) -> List<Outcome> {
 
       numbers = group.numbers()
       move = Move { night: rules.night, token: uuid.v4(Random.bytes(16)) }
-      outcome = @systems.move_group(numbers, move, rules.plans)
+      outcome = @systems.move_in_turn(numbers, move, rules.plans, turn)
       @report_outcome(numbers, outcome)
       outcomes.push(outcome)
+      if outcome is :left(_) { break }
     }
 
     outcomes

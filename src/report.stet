@@ -21,16 +21,18 @@ pub fn outcome(numbers: [Id], outcome: Outcome) -> Text {
   match outcome {
     :moved => "moved {group}"
     :restored(why) => "restored {group}: {why}"
+    :left(why) => "left {group}: {why}"
     :unfinished(why) => "unfinished {group}: {why}"
   }
 }
 
-// `outcomes` are those of the groups in tonight's wave that were tried.
+// `outcomes` are those of the groups in tonight's wave that were tried. One that was left to
+// another run counts as waiting.
 pub fn summary(outcomes: [Outcome], nights: Schedule) -> Text {
   moved = outcomes.count(tried => tried is :moved)
   restored = outcomes.count(tried => tried is :restored(_))
   unfinished = outcomes.count(tried => tried is :unfinished(_))
-  waiting = nights.waves.sum(wave => wave.groups.size) - outcomes.size
+  waiting = nights.waves.sum(wave => wave.groups.size) - moved - restored - unfinished
   "groups: {moved} moved, {restored} restored, {unfinished} unfinished, "
     + "{waiting} waiting, {nights.held.size} held"
 }

@@ -1,0 +1,26 @@
+// Lets one run at a time move groups, so that two can't both use the places that are left tonight.
+//
+// A run's turn is an empty import, and lasts until that's discarded. A run ends all other turns
+// before it reads the lines, and it only activates a group if its own turn is still open once that
+// group is frozen. So whatever an earlier run goes on to activate, a later one has seen and
+// counted. A run that was killed can't be told from one that's slow, so nobody waits for a turn to
+// end.
+import uuid
+import ./calls { Trouble }
+import ./new_system { NewSystem, Turn }
+
+pub fn new() -> Turn { Turn.with_token(uuid.v4(Random.bytes(16))) }
+
+pub fn take_over(target: NewSystem, turn: Turn) {
+  for earlier in target.open_turns() { target.end_turn(earlier) }
+  target.begin_turn(turn)
+
+  // Any others began just now. The lowest name goes on, or each might end the other's turn.
+  open = target.open_turns()
+  if open.min() != turn { fail Trouble { reason: "another run has just started" } }
+  for rival in open {
+    if rival != turn { target.end_turn(rival) }
+  }
+}
+
+pub fn is_open(target: NewSystem, turn: Turn) -> Bool { target.open_turns().has(turn) }
