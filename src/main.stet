@@ -19,6 +19,20 @@ claim never uses new_system.NewSystem.activate except [Systems.move_group]
 claim never uses old_system.OldSystem.thaw except [Systems.move_group, Systems.recover]
 claim never uses old_system.OldSystem.retire except [Systems.move_group, Systems.recover]
 
+// Groups only move as part of a wave, and so by way of the claims on the night's limit.
+claim never uses old_system.OldSystem.freeze except [Systems.move_group]
+claim never uses Systems.move_group except [Systems.move_in_turn]
+claim never uses Systems.move_in_turn except [Run.move_groups]
+claim never uses Run.move_groups except [Run.move_wave_in_turn]
+
+// The report only gives an outcome that a move has returned, and with all of that move's lines.
+claim before report.outcome(numbers, outcome) {
+  (any Systems.move_in_turn(_, tried) returned ending { tried == numbers and ending == outcome })
+    or any Systems.recover(_, _) returned ending {
+      ending.1 == outcome and (ending.0 == numbers or ending.0.is_empty())
+    }
+}
+
 // Moves groups of linked lines from the old record system to the new one, in nightly waves.
 // OLD_URL, OLD_TOKEN, NEW_URL and NEW_TOKEN say how to reach the two systems.
 data Options { command: Command }

@@ -24,6 +24,16 @@ const taken_over = "another run has taken over"
 // Moves a group, or else makes sure that it has stayed. An attempt also fails, and is undone, if a
 // later run has moved the group already.
 pub fn Systems.move_in_turn(self, numbers: [Id], move: Move, plans: Plans, turn: Turn) -> Outcome {
+  claim Systems.move_group.calls.size == 1
+  claim before Systems.move_group(_, tried, named, table_used, held) {
+    tried == numbers and named == move and identical(table_used, plans) and held == turn
+  }
+
+  claim if result is :moved | :restored(_) { Systems.move_group returned result }
+  claim if result is :restored(_) {
+    after Systems.move_group(_) returned _ { turns.is_open(_, turn) returned true }
+  }
+
   outcome = @move_group(numbers, move, plans, turn)
   :restored(reason) = outcome else return outcome
   is_open = turns.is_open(@target, turn) catch trouble {
@@ -45,6 +55,17 @@ fn Systems.move_group(self, numbers: [Id], move: Move, plans: Plans, turn: Turn)
   claim before OldSystem.thaw(_, _, thawed) {
     thawed == move
       and (NewSystem.activate never called or NewSystem.discard(_, move) returned :discarded)
+  }
+
+  // A run that takes over after this one's check will find the whole group frozen, and count it.
+  claim before NewSystem.activate(_, _) { turns.is_open(_, turn) returned true }
+  claim before turns.is_open(_, _) {
+    every number in numbers { OldSystem.freeze(_, number, move) returned _ }
+  }
+
+  // Only this group's lines are frozen.
+  claim before OldSystem.freeze(_, frozen, named) {
+    numbers.any(number => number == frozen) and named == move
   }
 
   // Links and shared balances are only read once they can no longer change.

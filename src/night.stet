@@ -81,6 +81,19 @@ pub fn Run.move_wave(edit self, rules: Rules) {
 
 // Fails only before any move has begun.
 fn Run.move_wave_in_turn(edit self, rules: Rules, turn: Turn) {
+  // The lines are only read once all other runs have lost their turns.
+  claim before OldSystem.lines(_) { turns.take_over(_, turn) returned _ }
+
+  // One wave is moved. It has whole groups of those lines, and fits in what's left of the night.
+  claim Run.move_groups.calls.size <= 1
+  claim before Run.move_groups(_, wave, applied, held) {
+    identical(applied, rules) and held == turn and any groups.find(lines) returned found {
+      (any OldSystem.lines(_) returned listed { listed == lines })
+        and (every group in wave { found.has(group) })
+        and schedule.fits_tonight(wave, found, rules)
+    }
+  }
+
   turns.take_over(@systems.target, turn)
   lines = @settle_leftovers() else @systems.source.lines()
   nights = schedule.make(groups.find(lines), rules)
@@ -105,6 +118,15 @@ fn Run.move_wave_in_turn(edit self, rules: Rules, turn: Turn) {
 // Moves the groups one at a time, and returns the outcomes of those that it tried. A signal waits
 // for the end of a move, since stopping sooner would leave lines out of service.
 fn Run.move_groups(edit self, wave: [Group], rules: Rules, turn: Turn) -> List<Outcome> {
+  // Each group is tried at most once, under tonight's date and by tonight's table of plans.
+  claim before Systems.move_in_turn(_, numbers, move, plans, held) {
+    wave.get(Systems.move_in_turn.calls.size) is some(group)
+      and numbers == group.lines.map(line => line.number)
+      and move.night == rules.night
+      and identical(plans, rules.plans)
+      and held == turn
+  }
+
   sockets.receive_signals([:int, :term, :hup], signals => {
     var outcomes = List<Outcome>()
     for group in wave {

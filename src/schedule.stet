@@ -14,11 +14,23 @@ pub data Held { group: Group, obstacle: Obstacle }
 // The first wave is tonight's.
 pub data Schedule { waves: List<Wave>, held: List<Held> }
 
+// The lines that a move of this night has frozen or retired.
+spec fn lines_gone(groups: [Group], night: time.Date) -> Int {
+  groups.sum(group => group.lines.count(line => {
+    line.state is :frozen | :retired and line.last_move() is some(move) and move.night == night
+  }))
+}
+
+pub spec fn fits_tonight(wave: [Group], groups: [Group], rules: Rules) -> Bool {
+  wave.sum(group => group.lines.size) <= max(rules.wave_size - lines_gone(groups, rules.night), 0)
+}
+
 pub fn make(groups: [Group], rules: Rules) -> Schedule {
   claim result.waves.size >= 1
 
   // Tonight's wave only has the places that earlier runs have left.
   claim result.waves[0].line_count <= max(rules.wave_size - places_taken(groups, rules.night), 0)
+  claim fits_tonight(result.waves[0].groups, groups, rules)
   claim every wave in result.waves { wave.line_count <= rules.wave_size }
 
   // Only whole groups are in a wave, and none with a plan that can't be translated.
@@ -62,6 +74,7 @@ fn obstacle(group: Group, rules: Rules) -> Obstacle? {
 // rest.
 fn places_taken(groups: [Group], night: time.Date) -> Int {
   claim result >= 0
+  claim result >= lines_gone(groups, night)
 
   groups.sum(group => if is_leaving_on(group, night) { group.lines.size } else { 0 })
 }

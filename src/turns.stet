@@ -12,15 +12,36 @@ import ./new_system { NewSystem, Turn }
 pub fn new() -> Turn { Turn.with_token(uuid.v4(Random.bytes(16))) }
 
 pub fn take_over(target: NewSystem, turn: Turn) {
+  // The turns were listed once this one had begun, and all the others on that list have been ended.
+  claim if succeeds {
+    NewSystem.begin_turn(_, turn) returned _
+      and after NewSystem.begin_turn(_, _) returned _ { NewSystem.open_turns returned _ }
+  }
+
+  claim if succeeds {
+    last NewSystem.open_turns returned listed
+      and every other in listed { other == turn or NewSystem.end_turn(_, other) returned _ }
+  }
+
   for earlier in target.open_turns() { target.end_turn(earlier) }
   target.begin_turn(turn)
 
   // Any others began just now. The lowest name goes on, or each might end the other's turn.
   open = target.open_turns()
   if open.min() != turn { fail Trouble { reason: "another run has just started" } }
-  for rival in open {
+  for index, rival in open {
+    invariant every other in open[..index] {
+      other == turn or NewSystem.end_turn(_, other) returned _
+    }
+
     if rival != turn { target.end_turn(rival) }
   }
 }
 
-pub fn is_open(target: NewSystem, turn: Turn) -> Bool { target.open_turns().has(turn) }
+pub fn is_open(target: NewSystem, turn: Turn) -> Bool {
+  claim if succeeds {
+    any NewSystem.open_turns(_) returned open { result == open.has(turn) }
+  }
+
+  target.open_turns().has(turn)
+}
