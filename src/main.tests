@@ -4,7 +4,7 @@ import server/scenarios {
   Behavior, CommandResult, Peers, peer_address, run_command, set_peer, set_peer_behavior,
   start_command, wait, write_file,
 }
-import ./fakes { Stage, plan_table }
+import ./fakes { OldRecord, Stage, Units, plan_table }
 
 with scenarios, Peers = fakes.small_company()
 
@@ -417,18 +417,23 @@ test "runs that overlap on unreliable systems keep the rules" (head_start_ms: u8
   })
 }
 
-// Returns the commands for two runs that have no group in common: +4 can only move by the first
-// one's table, and +5 by the second's. The night has room for one of them.
-fn rival_runs() -> List<Text> {
-  Peers.wave_size = 1
-  write_file("talk.csv", "old_plan,new_plan\ntalk,Basic\n")
-  write_file("surf.csv", "old_plan,new_plan\nsurf,Plus\n")
-  ["talk.csv", "surf.csv"].map(plans => arguments("run", wave_size: 1, plans: plans))
+// The whole table of plans, and two that have no plan in common.
+table PlanTable | text: Str {
+  whole         | plan_table
+  talk_only     | "old_plan,new_plan\ntalk,Basic\n"
+  surf_only     | "old_plan,new_plan\nsurf,Plus\n"
+}
+
+fn run_with(plans: PlanTable) -> Text {
+  write_file("{plans.name}.csv", plans.text)
+  arguments("run", wave_size: Peers.wave_size, plans: "{plans.name}.csv")
 }
 
 test "runs with different tables share the night's limit, however far apart they start" {
   with_systems(() => {
-    commands = rival_runs()
+    // +4 can only move by the first table, and +5 by the second. There's room for one of them.
+    Peers.wave_size = 1
+    commands = [run_with(:talk_only), run_with(:surf_only)]
     for peer in ["old", "new"] { set_peer(peer, :slow(10ms)) }
     head_start = 5ms * each(0..40)
     results = tasks.map_index(2, index => {
@@ -438,5 +443,92 @@ test "runs with different tables share the night's limit, however far apart they
 
     for result in results { _ = expect_a_true_report(result) }
     expect Peers.whereabouts() is "OOONO" | "OOOON"
+  })
+}
+
+// ## Generated companies
+
+type Few = Int where 0 <= it < 6
+type Plan = talk | surf | pager
+data Subscriber { payer: Few, allowance: Few?, plan: Plan, minutes: i16 }
+type Company = List<Subscriber> where it.size <= 8
+type Limit = Int where 1 <= it <= 4
+
+data Attempt { plans: PlanTable, start_ms: u8, lifetime_ms: u8? }
+type Attempts = List<Attempt> where it.size <= 3
+
+fn set_company(company: [Subscriber]) {
+  Peers.lines = []
+  for index, member in company {
+    allowance = member.allowance.map(id => "pool {id}")
+    if allowance is some(id) {
+      Peers.pools[id] = Units { minutes: index, kilobytes: -index }
+    }
+
+    Peers.lines.push(OldRecord {
+      number: "+{index + 1}",
+      payer: "payer {member.payer}",
+      plan: member.plan.name,
+      allowance,
+      remaining: Units { minutes: member.minutes, kilobytes: index },
+    })
+  }
+}
+
+// Starts a run, and kills it if it has a lifetime.
+fn carry_out_attempt(attempt: Attempt) -> CommandResult {
+  wait(1ms * attempt.start_ms)
+  process = start_command(run_with(attempt.plans))
+  if attempt.lifetime_ms is some(lifetime) {
+    wait(1ms * lifetime)
+    process.signal(:kill)
+  }
+
+  exit_code = process.wait_for_exit(24h) else panic("the run never ended")
+  CommandResult { exit_code, stdout: process.stdout() }
+}
+
+fn can_move(number: Str) -> Bool {
+  group = Peers.group_of(number)
+  group.size <= Peers.wave_size
+    and not Peers.lines.any(line => group.has(line.number) and line.plan == "pager")
+}
+
+test "after any first night, just the groups that can move end up moved" (
+  company: Company,
+  limit: Limit,
+  attempts: Attempts,
+  is_flaky: Bool,
+) {
+  set_time_limit(120s)
+  with_systems(() => {
+    set_company(company)
+    Peers.wave_size = limit
+    Peers.is_in_use = true
+    for peer in ["old", "new"] {
+      set_peer(peer, if is_flaky { :flaky(20) } else { :slow(5ms) }, optional: true)
+    }
+
+    results = tasks.map(attempts, attempt => carry_out_attempt(attempt))
+    for peer in ["old", "new"] { set_peer(peer, :ok) }
+    wait(1m)  // Late calls arrive in this time.
+
+    recovery = run_command("recover")
+    expect recovery.exit_code == 0 and Peers.inactive_imports() == 0
+    expect Peers.lines.all(line => line.state != "frozen")
+    expect_a_true_report_of_a_lone_run(recovery)
+    for result in results { _ = expect_a_true_report(result) }
+
+    // Each later night moves somebody, and names all whom it moved, until nobody else can move.
+    for day in 10..20 {
+      waiting = Peers.lines.filter(line => line.state == "active").map(line => line.number)
+      result = run_command(arguments("run", wave_size: limit, night: "2027-03-{day}"))
+      named = expect_a_true_report(result).keys().flat_map(numbers => numbers).sorted()
+      expect result.exit_code == 0
+      expect named == waiting.filter(number => Peers.are_all([number], "retired"))
+      if named.is_empty() { break }
+    }
+
+    for line in Peers.lines { expect (line.state == "retired") == can_move(line.number) }
   })
 }
