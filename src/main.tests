@@ -248,6 +248,40 @@ test "a move that can't be settled gives 3, and doesn't hold up the others" {
   })
 }
 
+test "an activated move whose copies can't be read stays unfinished" {
+  with_systems(() => {
+    cut_short([:activated])
+    Peers.refused = ["read copies"]
+    expect run_command("recover").exit_code == 3 and Peers.whereabouts() == "nOOnOOn"
+  })
+}
+
+test "copies whose lines were since tried again are reported without naming a group" {
+  with_systems(() => {
+    cut_short([:thawed])
+    for edit line in Peers.lines {
+      line.move = "2027-03-01_00000000-0000-4000-8000-000000000009"
+    }
+
+    expect run_command("recover") == printed(0, [
+      "restored the copies of 2027-02-28_00000000-0000-4000-8000-000000000000: "
+        + "an earlier move was cut short",
+    ])
+    expect Peers.inactive_imports() == 0
+  })
+}
+
+test "a run gives 3 if it can't look for frozen lines after restoring a group" {
+  with_systems(() => {
+    Peers.refused = ["create +4"]
+    set_peer_behavior("old", Behavior { path: "/thaw", response: :slow(10s) })
+    process = start_command(arguments("run"))
+    wait(1s)
+    Peers.refused = ["GET lines"]
+    expect process.wait_for_exit(1m) == 3 and process.stderr().contains("may still be frozen")
+  })
+}
+
 test "a run settles every move before it begins its wave" {
   with_systems(() => {
     cut_short([:copied, :activated, :partly_frozen])
