@@ -79,8 +79,10 @@ pub fn Run.move_wave(edit self, rules: Rules) {
   @systems.target.end_turn(turn) catch trouble { Log.line("cutover: {trouble}") }
 }
 
-// Fails only before any move has begun.
 fn Run.move_wave_in_turn(edit self, rules: Rules, turn: Turn) {
+  // A failure is reported as a run that never started.
+  claim if fails { Run.move_groups never called }
+
   // The lines are only read once all other runs have lost their turns.
   claim before OldSystem.lines(_) { turns.take_over(_, turn) returned _ }
 
