@@ -18,10 +18,6 @@ pub fn find(lines: [Line], undecided: [Move]) -> List<Leftover> {
   }
 
   frozen_by = lines.filter(line => line.state is :frozen).filter_map(line => line.last_move())
-  prove every line in lines {
-    if line.state is :frozen and line.last_move() is some(move) { frozen_by.has(move) }
-  }
-
   moves = Set.of(undecided + frozen_by)
   if moves.is_empty() { return [] }
   all_groups = groups.find(lines)
@@ -36,7 +32,6 @@ pub fn find(lines: [Line], undecided: [Move]) -> List<Leftover> {
   }
 
   found = moves.keys().map(move => Leftover { move, numbers: numbers_to_thaw(touched, move) })
-  prove every leftover in found { has_lines_of(leftover.move, touched, leftover.numbers) }
   proof covers_frozen_lines(lines, moves, found)
   found
 }

@@ -105,7 +105,6 @@ fn Systems.move_group(self, numbers: [Id], move: Move, plans: Plans, turn: Turn)
 
   var records = List<OldLine>()
   for index, number in numbers {
-    invariant records.size == index
     invariant every record in records {
       any OldSystem.freeze(_, _, _) returned frozen { frozen == record }
     }

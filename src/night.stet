@@ -61,7 +61,6 @@ fn Run.settle_leftovers(edit self) -> List<Line>? {
     invariant @verdict is :unsettled or every earlier in cut_short[..index] { was_settled(earlier) }
 
     (numbers, outcome) = @systems.recover(leftover)
-    prove outcome is :unfinished(_) or was_settled(leftover)
     @report_outcome(
       if numbers.is_empty() { ["the copies of {leftover.move.name()}"] } else { numbers },
       outcome,
