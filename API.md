@@ -39,12 +39,13 @@ good. Only the lines of an active one are in service.
 |-|-|
 | `GET /imports` | Gives `{"inactive": [MOVE, …]}`. |
 | `PUT /imports/MOVE` | Creates the import, inactive. If it exists, nothing changes, and if it was discarded the answer is 409. |
-| `GET /imports/MOVE` | Gives the copies as they're stored, in any order. |
+| `GET /imports/MOVE` | Gives the copies as they're stored, in any order, even once they're active. |
 | `POST /imports/MOVE/activate` | Activates all of its lines at once, unless it was discarded. It gives `{"state": "active"}` or `{"state": "discarded"}`. |
 | `POST /imports/MOVE/discard` | Discards it, even if it hasn't been created yet, unless it's active. It gives the state too. |
 
 A run also creates one import with no lines, named `turn_` and a random UUID, which it never
-activates. The next run discards it, which tells this one to stop. So the new system has to accept an
-empty import, and `GET /imports` has to show every change that has been answered. So does `GET /lines`.
+activates. The next run discards it, which tells this one to stop. So the new system has to accept
+an empty import. `GET /imports` is called for each group, and like `GET /lines` it has to show every
+change that has been answered.
 
 Otherwise the new system may refuse to create or activate an import, with any 4xx.

@@ -6,6 +6,7 @@
   group's copies all at once, and both refuse a late call for a move that has been called off.
 - **Will the new system accept an import with no lines?** Rule 5 needs one for each run, as API.md
   says, so that overlapping runs can see each other. If it's refused, `run` gives 2 and moves nobody.
+  It also needs both systems' lists to be up to date, and not served from a copy that lags.
 - **Does "exactly" cover a change of units?** We take it that the old system counts minutes and
   kilobytes of 1,024 bytes, and the new one seconds and bytes, so nothing is ever rounded.
 - **What limits a wave?** We take it to be the number of lines that move in one night.
