@@ -40,6 +40,7 @@ pub shared type Systems {
   pub refused: List<Text> = [],           // the `summary` of each call to answer with 422
   pub loses_a_second: Bool = false,       // whether the new system stores a line wrongly
   pub loses_a_shared_byte: Bool = false,  // whether it stores an allowance wrongly
+  pub activates_early: Bool = false,      // whether someone activates copies once they're made
   pub is_in_use: Bool = false,            // whether the active lines use minutes between calls
   pub page_delay: Duration = 0s,          // how long a page of the list takes to come back
   thawed: Set<(Text, Text)> = Set(),      // numbers and moves
@@ -188,6 +189,7 @@ fn Systems.respond_as_new(edit self, request: PeerRequest) -> FakeResponse {
       if not is_turn(move) {
         if @loses_a_second { sent.lines[0].remaining.seconds -= 1 }
         if @loses_a_shared_byte { sent.allowances[0].remaining.bytes -= 1 }
+        if @activates_early { sent.state = "active" }
       }
 
       status(if @imports.get_or_insert(move, sent).state == "discarded" { 409 } else { 201 })

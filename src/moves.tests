@@ -147,6 +147,14 @@ test "the lines stay frozen while nobody knows whether the copies are active" {
   })
 }
 
+test "the lines stay frozen if someone else has activated their copies" {
+  with_systems(() => {
+    Peers.activates_early = true
+    Peers.refused = ["read copies"]
+    expect outcome().contains("someone else activated") and Peers.whereabouts() == "nnnOO"
+  })
+}
+
 test "a group is only called restored if this run still has its turn" {
   with_systems(() => {
     Peers.refused = ["GET imports"]
