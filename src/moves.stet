@@ -45,7 +45,8 @@ pub fn Systems.move_in_turn(self, numbers: [Id], move: Move, plans: Plans, turn:
 
 fn Systems.move_group(self, numbers: [Id], move: Move, plans: Plans, turn: Turn) -> Outcome {
   // No line is active in both systems: the copies are activated only while every line is frozen,
-  // and no line is thawed while they might be active.
+  // and no line is thawed while they might be active. Only if they were never asked to activate,
+  // and the new system can't say what became of them, are they taken to be inactive.
   claim before NewSystem.activate(_, activated) {
     activated == move
       and OldSystem.thaw never called
@@ -54,7 +55,9 @@ fn Systems.move_group(self, numbers: [Id], move: Move, plans: Plans, turn: Turn)
 
   claim before OldSystem.thaw(_, _, thawed) {
     thawed == move
-      and (NewSystem.activate never called or NewSystem.discard(_, move) returned :discarded)
+      and NewSystem.discard(_, move) never returned :active
+      and (NewSystem.discard(_, move) returned :discarded
+        or (NewSystem.activate never called and NewSystem.discard(_, move) failed _))
   }
 
   // A run that takes over after this one's check will find the whole group frozen, and count it.
