@@ -34,6 +34,8 @@
 - A group is held if some of its lines have already moved, or someone else has frozen one.
 - A table of plans that lists an old plan twice, or has an empty name, is refused.
 - A call is tried up to six times, for up to 30 s each.
+- If someone else activates a move's copies and the move then fails, its lines stay frozen and it's
+  unfinished. Recovery then retires them, though the copies may not have been checked.
 - Nothing more is frozen after a move is unfinished, or once the report can't be written.
 - A run that has restored a group recovers once more at its end, in case a killed run's freeze
   arrived late.

@@ -265,23 +265,23 @@ fn check_members(linked: [Id], members: Set<Id>) {
   }
 }
 
-// Undoes a move that was never asked to activate. The lines go back in service first, so that they
-// don't depend on a new system that may be down.
+// Undoes a move that was never asked to activate. If the new system is down, the lines go back in
+// service anyway.
 fn Systems.call_off(self, numbers: [Id], move: Move, reason: Str) -> Outcome {
   claim if result is :restored(_) {
     every number in numbers { OldSystem.thaw(_, number, move) returned _ }
   }
 
-  @follow(numbers, move, :discarded) catch trouble {
-    return :unfinished("{reason}; {trouble.reason}")
-  }
+  fate = @target.discard(move) catch no_answer {
+    @follow(numbers, move, :discarded) catch trouble {
+      return :unfinished("{reason}; {trouble.reason}")
+    }
 
-  fate = @target.discard(move) catch trouble {
-    return :unfinished("{reason}; the lines are back in service, but {trouble.reason}")
+    return :unfinished("{reason}; the lines are back in service, but {no_answer.reason}")
   }
 
   match fate {
-    :discarded => :restored(reason)
+    :discarded => @conclude(numbers, move, fate, reason)
     :active => :unfinished("{reason}; someone else activated the copies, so check both systems now")
   }
 }
