@@ -368,6 +368,51 @@ test "a run that's been overtaken stops, and doesn't call a group restored that 
   })
 }
 
+test "a run that's overtaken while it reads the list doesn't spoil the later run's wave" {
+  with_systems(() => {
+    // The first run gets its list just before the second begins to freeze, or while it does.
+    set_peer_behavior("old", Behavior { path: "/freeze", response: :slow(10s) })
+    Peers.page_delay = each(2s, 15s)
+    overtaken = start_command(arguments("run"))
+    wait(1s)
+    Peers.page_delay = 2s
+    expect run_command(arguments("run")).exit_code == 0 and Peers.whereabouts() == "NNNNO"
+    expect overtaken.wait_for_exit(1m) == 2 and overtaken.stdout() == ""
+  })
+}
+
+test "a run that's overtaken while it recovers doesn't call a group restored that has moved" {
+  with_systems(() => {
+    cut_short([:copied])
+    set_peer_behavior("old", Behavior { path: "/thaw", response: :slow(10s) })
+    overtaken = start_command(arguments("run", wave_size: 7))
+    wait(1s)
+    set_peer("old", :ok)
+    expect run_command(arguments("run", wave_size: 7)).exit_code == 0
+
+    exit_code = overtaken.wait_for_exit(1m)
+    expect overtaken.stdout() == "left +1 +4 +7: another run has taken over\n"
+    expect exit_code == 2 and Peers.whereabouts() == "NNNNNNN"
+  })
+}
+
+test "a run that's overtaken during its last recovery doesn't undo the later run's move" {
+  with_systems(() => {
+    Peers.refused = ["create +1"]
+    set_peer_behavior("old", Behavior { path: "/thaw", response: :slow(1s) })
+    overtaken = start_command(arguments("run", wave_size: 3))
+    wait(1s)
+    Peers.page_delay = 10s
+    wait(4s)
+
+    // The first run's next page has +4 frozen by the second, which can't move the family.
+    Peers.page_delay = 0s
+    set_peer_behavior("old", Behavior { path: "/payer", response: :slow(20s) })
+    expect run_command(run_with(:talk_only)).exit_code == 0
+    expect overtaken.wait_for_exit(1m) == 1 and Peers.whereabouts() == "OOONO"
+  })
+}
+
 // ## Failures and races
 // The fakes check at every call that nobody is active twice, left behind or given the wrong
 // balance.
