@@ -78,12 +78,28 @@ pub fn Run.move_wave(edit self, rules: Rules) {
   @systems.target.end_turn(turn) catch trouble { Log.line("cutover: {trouble}") }
 }
 
+spec fn kept_turn_while_listing(turn: Turn) -> Bool {
+  after OldSystem.lines(_) returned _ { turns.is_open(_, turn) returned true }
+}
+
 fn Run.move_wave_in_turn(edit self, rules: Rules, turn: Turn) {
   // A failure is reported as a run that never started.
   claim if fails { Run.move_groups never called }
 
   // The lines are only read once all other runs have lost their turns.
   claim before OldSystem.lines(_) { turns.take_over(_, turn) returned _ }
+
+  // A list is only acted on if no later run had taken over by its end, and so none of that run's
+  // moves are on it.
+  claim before Systems.recover(_, _) { kept_turn_while_listing(turn) }
+  claim before Run.move_groups(_, _, _, _) { kept_turn_while_listing(turn) }
+
+  // No group is called restored that a later run may have moved by the time that it was thawed.
+  claim before report.outcome(_, outcome) {
+    if outcome is :restored(_) {
+      after OldSystem.thaw(_) returned _ { turns.is_open(_, turn) returned true }
+    }
+  }
 
   // One wave is moved. It has whole groups of those lines, and fits in what's left of the night.
   claim Run.move_groups.calls.size <= 1
