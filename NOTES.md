@@ -40,8 +40,8 @@
 - A run that has restored a group recovers once more at its end, in case a killed run's freeze
   arrived late.
 - A run takes over from any that's still going, which leaves its group in hand or the next one, and
-  stops. A group that's "left" may have been moved by the later run, and counts as waiting. If two
-  start at the same moment, one gives way.
+  stops. A group that's "left" may have been moved by the later run, and counts as waiting. One that's
+  overtaken before its wave freezes nobody. If two start at the same moment, one gives way.
 - If runs of one night are given different wave sizes, each keeps the night's total within its own.
 - Recovery undoes a move that hasn't been activated, even one that another run is still making.
   "Restored" means that one attempt was undone, and another may then move the group.

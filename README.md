@@ -34,7 +34,7 @@ A URL has to be https, unless it's on this machine.
 |-|-|
 | 0 | All of the wave has moved, or there's nothing left to recover. Groups may still be held. |
 | 1 | A group was restored or left to a later run, the wave was stopped early, or the report couldn't be written. |
-| 2 | An option or a setting is wrong, a system couldn't be read, or the run couldn't take over. No move was begun. |
+| 2 | An option or a setting is wrong, a system couldn't be read, or another run kept this one from its wave. No move was begun. |
 | 3 | A move is unfinished, and **its lines may be out of service.** Run `recover` until it gives 0. |
 
 Ctrl-C and SIGTERM wait for the group in hand. After a kill or a crash, wait a minute for its last
@@ -58,8 +58,8 @@ systems to behave as API.md says.
   the new system stored is checked on every move.
 - **Limited waves.** A run tries the groups of one wave, each at most once. Together with the lines
   that its list shows to have left that night, they're within the limit. It reads that list only after
-  ending every other run's turn, and activates a group only if its own turn is still open once the
-  group is frozen. Every group that can move is in some wave. That these steps keep the total of
+  ending every other run's turn, and acts on it only if its own is still open afterward. It activates
+  a group only if its turn is still open once the group is frozen. Every group that can move is in some wave. That these steps keep the total of
   *several* runs within the limit is argued in src/turns.stet, and only tested.
 - **Recovery.** `recover` gives 0 only if it has settled every move that it saw with a frozen line or
   undecided copies. Either all the lines in the move's copies were retired, or all those that the list

@@ -353,11 +353,11 @@ test "a group that's activated while recovery reads the list is finished in full
 
 test "a run that's been overtaken stops, and doesn't call a group restored that has moved" {
   with_systems(() => {
-    // By the time this run gets the page with the family on it, the next run has moved them.
-    Peers.page_delay = 10s
+    // By the time this run's first freeze arrives, the next run has moved the family.
+    set_peer_behavior("old", Behavior { path: "/freeze", response: :slow(10s) })
     overtaken = start_command(arguments("run"))
     wait(1s)
-    Peers.page_delay = 0s
+    set_peer("old", :ok)
     expect run_command(arguments("run", wave_size: 3)).exit_code == 0
 
     expect overtaken.wait_for_exit(1m) == 1 and Peers.whereabouts() == "NNNOO"

@@ -9,7 +9,7 @@ import ./new_system { Fate, NewSystem, Turn }
 import ./old_system { OldSystem }
 import ./plans { Plans }
 import ./translation { Copies, OldAllowance, OldLine }
-import ./turns
+import ./turns { TakenOver }
 
 pub data Systems { source: OldSystem, target: NewSystem }
 
@@ -19,10 +19,7 @@ pub type Outcome =
   | left(reason: Text)        // It was undone, but another run may have moved the group.
   | unfinished(reason: Text)  // A later run has to settle it.
 
-const taken_over = "another run has taken over"
-
-// Moves a group, or else makes sure that it has stayed. An attempt also fails, and is undone, if a
-// later run has moved the group already.
+// Moves a group, or else makes sure that it has stayed.
 pub fn Systems.move_in_turn(self, numbers: [Id], move: Move, plans: Plans, turn: Turn) -> Outcome {
   claim Systems.move_group.calls.size == 1
   claim before Systems.move_group(_, tried, named, table_used, held) {
@@ -34,13 +31,17 @@ pub fn Systems.move_in_turn(self, numbers: [Id], move: Move, plans: Plans, turn:
     after Systems.move_group(_) returned _ { turns.is_open(_, turn) returned true }
   }
 
-  outcome = @move_group(numbers, move, plans, turn)
+  @confirm(@move_group(numbers, move, plans, turn), turn)
+}
+
+// An attempt can be undone even though a later run has moved the group already.
+fn Systems.confirm(self, outcome: Outcome, turn: Turn) -> Outcome {
   :restored(reason) = outcome else return outcome
   is_open = turns.is_open(@target, turn) catch trouble {
     return :unfinished("{reason}; the attempt was undone, but {trouble.reason}")
   }
 
-  if is_open { outcome } else { :left(taken_over) }
+  if is_open { outcome } else { :left("{TakenOver {}}") }
 }
 
 fn Systems.move_group(self, numbers: [Id], move: Move, plans: Plans, turn: Turn) -> Outcome {
@@ -125,7 +126,7 @@ fn Systems.move_group(self, numbers: [Id], move: Move, plans: Plans, turn: Turn)
   }
 
   {
-    if not turns.is_open(@target, turn) { fail Trouble { reason: taken_over } }
+    if not turns.is_open(@target, turn) { fail Trouble { reason: "{TakenOver {}}" } }
     @prepare_copies(records, move, plans)
   } catch trouble {
     return @call_off(numbers, move, trouble.reason)
@@ -293,8 +294,9 @@ fn Systems.settle(self, numbers: [Id], move: Move, reason: Str) -> Outcome {
   @conclude(numbers, move, fate, reason)
 }
 
-// Ends a move that an earlier run began. Returns the lines that the outcome is about.
-pub fn Systems.recover(self, leftover: Leftover) -> (List<Id>, Outcome) {
+// Ends a move that an earlier run began. Returns the lines that the outcome is about. The command
+// `recover` has no turn.
+pub fn Systems.recover(self, leftover: Leftover, turn: Turn?) -> (List<Id>, Outcome) {
   claim before OldSystem.thaw(_, _, thawed) { NewSystem.discard(_, thawed) returned :discarded }
   claim before OldSystem.retire(_, _, retired) { NewSystem.discard(_, retired) returned :active }
   claim if result.1 is :moved {
@@ -320,7 +322,8 @@ pub fn Systems.recover(self, leftover: Leftover) -> (List<Id>, Outcome) {
       :discarded => leftover.numbers
     }
 
-    (numbers, @conclude(numbers, leftover.move, fate, reason))
+    outcome = @conclude(numbers, leftover.move, fate, reason)
+    (numbers, if turn is some(held) { @confirm(outcome, held) } else { outcome })
   } catch trouble {
     (leftover.numbers, :unfinished("{reason}; {trouble.reason}"))
   }

@@ -10,7 +10,7 @@ import ./new_system { NewSystem, Turn }
 import ./old_system { OldSystem }
 import ./report
 import ./schedule { Rules }
-import ./turns
+import ./turns { TakenOver }
 
 // How a run went, from best to worst.
 pub table Verdict | exit_code: u8 {
@@ -46,21 +46,21 @@ pub spec fn has_recovered() -> Bool {
 pub fn Run.recover(edit self) {
   claim if @verdict is :complete | :incomplete { has_recovered() }
 
-  _ = @settle_leftovers() catch trouble { @complain(:not_started, "{trouble}") }
+  _ = @settle_leftovers(none) catch trouble { @complain(:not_started, "{trouble}") }
 }
 
 // Settles every move that has left lines frozen or copies undecided. If there was none, it returns
 // the lines that it read, since they're still up to date.
-fn Run.settle_leftovers(edit self) -> List<Line>? {
+fn Run.settle_leftovers(edit self, turn: Turn?) -> List<Line>? {
   claim if succeeds { @verdict is :unsettled or has_recovered() }
 
   undecided = @systems.target.undecided_moves()
-  lines = @systems.source.lines()
+  lines = @read_lines(turn)
   cut_short = leftovers.find(lines, undecided)
   for index, leftover in cut_short {
     invariant @verdict is :unsettled or every earlier in cut_short[..index] { was_settled(earlier) }
 
-    (numbers, outcome) = @systems.recover(leftover)
+    (numbers, outcome) = @systems.recover(leftover, turn)
     @report_outcome(
       if numbers.is_empty() { ["the copies of {leftover.move.name()}"] } else { numbers },
       outcome,
@@ -68,6 +68,12 @@ fn Run.settle_leftovers(edit self) -> List<Line>? {
   }
 
   if cut_short.is_empty() { lines } else { none }
+}
+
+fn Run.read_lines(self, turn: Turn?) -> List<Line> {
+  lines = @systems.source.lines()
+  if turn is some(held) and not turns.is_open(@systems.target, held) { fail TakenOver {} }
+  lines
 }
 
 pub fn Run.move_wave(edit self, rules: Rules) {
@@ -112,7 +118,7 @@ fn Run.move_wave_in_turn(edit self, rules: Rules, turn: Turn) {
   }
 
   turns.take_over(@systems.target, turn)
-  lines = @settle_leftovers() else @systems.source.lines()
+  lines = @settle_leftovers(turn) else @read_lines(turn)
   nights = schedule.make(groups.find(lines), rules)
   outcomes = @move_groups(nights.waves[0].groups, rules, turn)
   if outcomes.count(outcome => outcome is :moved) < nights.waves[0].groups.size {
@@ -120,12 +126,14 @@ fn Run.move_wave_in_turn(edit self, rules: Rules, turn: Turn) {
   }
 
   // A killed run's last freeze may have arrived after this run looked, and be why a group failed.
-  // A run that has taken over sees to that itself, and this would undo its move.
+  // A run that has taken over sees to that itself.
   if @verdict is not :unsettled
       and outcomes.any(outcome => outcome is :restored(_))
       and not outcomes.any(outcome => outcome is :left(_)) {
-    _ = @settle_leftovers() catch trouble {
-      @complain(:unsettled, "lines may still be frozen: {trouble}")
+    _ = @settle_leftovers(turn) catch trouble {
+      if trouble is not TakenOver(_) {
+        @complain(:unsettled, "lines may still be frozen: {trouble}")
+      }
     }
   }
 

@@ -5,9 +5,18 @@
 // group is frozen. So whatever an earlier run goes on to activate, a later one has seen and
 // counted. A run that was killed can't be told from one that's slow, so nobody waits for a turn to
 // end.
+//
+// A run also checks its turn whenever it has read the lines. Otherwise it might take a later run's
+// move for one that was cut short, or freeze the group that the later run is about to.
 import uuid
 import ./calls { Trouble }
 import ./new_system { NewSystem, Turn }
+
+pub data TakenOver {}
+
+pub TakenOver is Shown {
+  fn text(self) -> LogLine { "another run has taken over" }
+}
 
 pub fn new() -> Turn { Turn.with_token(uuid.v4(Random.bytes(16))) }
 
