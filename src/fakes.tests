@@ -360,7 +360,9 @@ pub fn Systems.inactive_imports(self) -> Int {
   @imports.count((name, stored) => stored.state == "inactive" and not is_turn(name))
 }
 
-pub fn Systems.open_turn(edit self, name: Str) { @imports[name] = Import {} }
+pub fn Systems.add_empty_import(edit self, name: Str) { @imports[name] = Import {} }
+
+pub fn Systems.is_inactive(self, name: Str) -> Bool { @imports[name].state == "inactive" }
 
 pub fn Systems.end_turn(edit self, name: Str) { _ = @decide(name, "discarded") }
 

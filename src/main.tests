@@ -300,6 +300,13 @@ test "a line that someone else froze is left alone, and holds its group" {
   })
 }
 
+test "someone else's import isn't taken for a run's turn" {
+  with_systems(() => {
+    Peers.add_empty_import("turn_of_year_offer")
+    expect run_command(arguments("run")).exit_code == 0 and Peers.is_inactive("turn_of_year_offer")
+  })
+}
+
 test "nothing is frozen if the new system is down from the start" {
   with_systems(() => {
     set_peer("new", each(:down, :status(401)))

@@ -30,7 +30,7 @@ fn move_family() -> u8 {
 }
 
 fn with_systems(scene: fn()) {
-  Peers.open_turn("turn_{turn_token}")
+  Peers.add_empty_import("turn_{turn_token}")
   variables = fakes.variables()
   scenarios.run(
     move_family,
