@@ -300,6 +300,25 @@ test "a line that someone else froze is left alone, and holds its group" {
   })
 }
 
+type Suffix = Text where not it.is_empty()
+
+test "an import is left alone unless this command could have named it" (extra: Suffix) {
+  with_systems(() => {
+    token = "3f2b8c1e-5a47-4d09-9b6e-0c7d2a91e854"
+    names = ["turn_", "2027-03-01_"].flat_map(prefix => [
+      "{prefix}",
+      "{prefix}{extra}",
+      "{prefix}{token.upper_ascii()}",
+      "{prefix}{token}{extra}",
+      "{extra}{prefix}{token}",
+    ])
+
+    for name in names { Peers.add_empty_import(name) }
+    expect run_command(each("recover", arguments("run")[..])).exit_code == 0
+    for name in names { expect Peers.is_inactive(name) }
+  })
+}
+
 test "someone else's import isn't taken for a run's turn" {
   with_systems(() => {
     Peers.add_empty_import("turn_of_year_offer")
