@@ -45,6 +45,7 @@
 - If runs of one night are given different wave sizes, each keeps the night's total within its own.
 - Recovery undoes a move that hasn't been activated, even one that another run is still making.
   "Restored" means that one attempt was undone, and another may then move the group.
+- An import whose name isn't exactly that of a move or a turn is someone else's, and is left alone.
 - `recover` doesn't stop a run, and leaves a killed run's empty import for the next run to discard.
 - Recovery restores and names the whole group, even the lines that the move hadn't reached, apart
   from any that someone else has frozen or retired.

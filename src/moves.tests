@@ -13,7 +13,7 @@ fn move_family() -> u8 {
   {
     systems = Systems { source: old_system.connect(), target: new_system.connect() }
     move = Move { night: time.date(Clock.now()), token: uuid.v4(Random.bytes(16)) }
-    turn = Turn.with_token(turn_token)
+    turn = Turn { token: turn_token }
     io.write_stdout(
       match systems.move_in_turn(["+1", "+2", "+3"], move, plans.parse(fakes.plan_table), turn) {
         :moved => "moved"

@@ -61,27 +61,35 @@ pub fn NewSystem.discard(self, move: Move) -> Fate {
 }
 
 // The empty import that stands for a run's right to move groups. turns.stet says how it's used.
-pub type Turn { name: Text }
+pub data Turn { token: uuid.Uuid }
 
 pub Turn is Ordered
 
 const turn_prefix = "turn_"
 
-pub fn Turn.with_token(token: uuid.Uuid) -> Turn { Turn { name: "{turn_prefix}{token}" } }
+fn Turn.name(self) -> Text { "{turn_prefix}{@token}" }
+
+// Returns none for a name that this program wouldn't have made.
+fn Turn.named(name: Str) -> Turn? {
+  turn = Turn { token: try uuid.Uuid.read(try name.strip_prefix(turn_prefix)) }
+  if turn.name() == name { turn } else { none }
+}
+
+test "a turn's name reads back" (turn: Turn) { expect Turn.named(turn.name()) == turn }
 
 pub fn NewSystem.begin_turn(self, turn: Turn) {
   calls.describing("begin this run's turn", () => {
     nothing = json.encode(Copies { lines: [] })
-    _ = @api.request("/imports/{turn.name}", calls.write("PUT", nothing))
+    _ = @api.request("/imports/{turn.name()}", calls.write("PUT", nothing))
   })
 }
 
 pub fn NewSystem.open_turns(self) -> List<Turn> {
-  @inactive_imports().filter(name => name.starts_with(turn_prefix)).map(name => Turn { name })
+  @inactive_imports().filter_map(name => Turn.named(name))
 }
 
 pub fn NewSystem.end_turn(self, turn: Turn) {
   calls.describing("end a run's turn", () => {
-    _ = @api.request("/imports/{turn.name}/discard", calls.write("POST"))
+    _ = @api.request("/imports/{turn.name()}/discard", calls.write("POST"))
   })
 }

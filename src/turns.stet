@@ -18,7 +18,7 @@ pub TakenOver is Shown {
   fn text(self) -> LogLine { "another run has taken over" }
 }
 
-pub fn new() -> Turn { Turn.with_token(uuid.v4(Random.bytes(16))) }
+pub fn new() -> Turn { Turn { token: uuid.v4(Random.bytes(16)) } }
 
 pub fn take_over(target: NewSystem, turn: Turn) {
   // The turns were listed once this one had begun, and all the others on that list have been ended.
