@@ -236,6 +236,18 @@ test "every move that was cut short is settled, at whatever stage" {
   })
 }
 
+test "a signal stops recovery once the group in hand is back in service" {
+  with_systems(() => {
+    cut_short([:copied, :copied])
+    set_peer_behavior("old", Behavior { path: "/thaw", response: :slow(2s) })
+    process = start_command(each("recover", arguments("run")[..]))
+    wait(3s)
+    process.signal(each(:int, :term, :hup))
+    expect process.wait_for_exit(1m) == 3 and Peers.whereabouts() == "OfOOfOO"
+    expect process.stdout().starts_with("restored +1 +4 +7")
+  })
+}
+
 test "a move that can't be settled gives 3, and doesn't hold up the others" {
   with_systems(() => {
     cut_short([:copied, :activated, :partly_frozen])
