@@ -534,6 +534,32 @@ test "runs that overlap on unreliable systems keep the rules" (head_start_ms: u8
   })
 }
 
+test "whenever a signal comes, the group in hand is finished and reported, and no other is begun" {
+  with_systems(() => {
+    cut_short([:copied, :activated])
+    for peer in ["old", "new"] { set_peer(peer, :slow(10ms), optional: true) }
+    process = start_command(each("recover", arguments("run", wave_size: 7)[..]))
+    wait(20ms * each(1..30))
+    already_printed = process.stdout().lines().size
+    process.signal(:term)
+    exit_code = process.wait_for_exit(1m) else panic("it never ended")
+    wait(1m)  // Late calls arrive in this time.
+
+    outcomes = process.stdout().lines().filter(line => not line.starts_with("groups:"))
+    expect outcomes.size <= already_printed + 1
+    last_words = expect_a_true_report(CommandResult { exit_code, stdout: process.stdout() })
+    for (number, at_first) in [("+1", "frozen"), ("+2", "frozen"), ("+3", "active")] {
+      group = Peers.group_of(number)
+      expect Peers.are_all(group, match last_words.get(group) {
+        some(word) => if word == "moved" { "retired" } else { "active" }
+        none => at_first
+      })
+    }
+
+    if exit_code <= 1 { expect Peers.lines.all(line => line.state != "frozen") }
+  })
+}
+
 // The whole table of plans, and two that have no plan in common.
 table PlanTable | text: Str {
   whole         | plan_table
