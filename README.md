@@ -37,7 +37,7 @@ A URL has to be https, unless it's on this machine.
 | 2 | An option or a setting is wrong, a system couldn't be read, or another run kept this one from its wave. No move was begun. |
 | 3 | A move is unfinished, and **its lines may be out of service.** Run `recover` until it gives 0. |
 
-Ctrl-C and SIGTERM wait for the group in hand. After a kill or a crash, wait a minute for its last
+Ctrl-C and SIGTERM wait for the group in hand, whether it's being moved or recovered. After a kill or a crash, wait a minute for its last
 call to arrive, and then run `recover`.
 
 Planning 3 million lines took 15 s and 1.8 GB. A line is out of service while its group moves, which

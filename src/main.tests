@@ -545,7 +545,7 @@ test "whenever a signal comes, the group in hand is finished and reported, and n
     exit_code = process.wait_for_exit(1m) else panic("it never ended")
     wait(1m)  // Late calls arrive in this time.
 
-    outcomes = process.stdout().lines().filter(line => not line.starts_with("groups:"))
+    outcomes = process.stdout().lines().filter(line => line.cut(' ').0 is not "held" | "groups:")
     expect outcomes.size <= already_printed + 1
     last_words = expect_a_true_report(CommandResult { exit_code, stdout: process.stdout() })
     for (number, at_first) in [("+1", "frozen"), ("+2", "frozen"), ("+3", "active")] {

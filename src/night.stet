@@ -1,6 +1,7 @@
 // One run's work: what earlier runs left unfinished, tonight's wave, and the report of both.
 import io
 import sockets
+import unix
 import uuid
 import ./groups { Group }
 import ./leftovers { Leftover }
@@ -24,7 +25,11 @@ pub type Run {
   systems: Systems,
   pub readonly verdict: Verdict = :complete,
   is_report_lost: Bool = false,
+  was_signaled: Bool = false,  // whether recovery got a signal, which the wave then has to obey
 }
+
+// These wait for the group in hand, since stopping sooner would leave lines out of service.
+const stop_signals: [unix.SignalKind] = [:int, :term, :hup]
 
 pub fn Run.new(take systems: Systems) -> Run { Run { systems } }
 
@@ -57,17 +62,31 @@ fn Run.settle_leftovers(edit self, turn: Turn?) -> List<Line>? {
   undecided = @systems.target.undecided_moves()
   lines = @read_lines(turn)
   cut_short = leftovers.find(lines, undecided)
+  if cut_short.is_empty() { return lines }
+
+  sockets.receive_signals(stop_signals, signals => @settle_each(cut_short, turn, signals))
+  none
+}
+
+fn Run.settle_each(edit self, cut_short: [Leftover], turn: Turn?, signals: sockets.SignalQueue) {
+  claim @verdict is :unsettled or every leftover in cut_short { was_settled(leftover) }
+
   for index, leftover in cut_short {
     invariant @verdict is :unsettled or every earlier in cut_short[..index] { was_settled(earlier) }
+
+    if @was_signaled {
+      @complain(:unsettled, "stopped by a signal, with moves still to settle")
+      return
+    }
 
     (numbers, outcome) = @systems.recover(leftover, turn)
     @report_outcome(
       if numbers.is_empty() { ["the copies of {leftover.move.name()}"] } else { numbers },
       outcome,
     )
-  }
 
-  if cut_short.is_empty() { lines } else { none }
+    if signals.next(wait: 0s) is not none { @was_signaled = true }
+  }
 }
 
 fn Run.read_lines(self, turn: Turn?) -> List<Line> {
@@ -140,8 +159,7 @@ fn Run.move_wave_in_turn(edit self, rules: Rules, turn: Turn) {
   @print(report.held(nights.held) + [report.summary(outcomes, nights)])
 }
 
-// Moves the groups one at a time, and returns the outcomes of those that it tried. A signal waits
-// for the end of a move, since stopping sooner would leave lines out of service.
+// Moves the groups one at a time, and returns the outcomes of those that it tried.
 fn Run.move_groups(edit self, wave: [Group], rules: Rules, turn: Turn) -> List<Outcome> {
   // Each group is tried at most once, under tonight's date and by tonight's table of plans.
   claim before Systems.move_in_turn(_, numbers, move, plans, held) {
@@ -152,12 +170,12 @@ fn Run.move_groups(edit self, wave: [Group], rules: Rules, turn: Turn) -> List<O
       and held == turn
   }
 
-  sockets.receive_signals([:int, :term, :hup], signals => {
+  sockets.receive_signals(stop_signals, signals => {
     var outcomes = List<Outcome>()
     for group in wave {
       // Nobody else is taken out of service while a system is failing, or with no record of it.
       if @verdict is :unsettled or @is_report_lost { break }
-      if signals.next(wait: 0s) is not none {
+      if @was_signaled or signals.next(wait: 0s) is not none {
         @complain(:incomplete, "stopped by a signal")
         break
       }
