@@ -31,6 +31,7 @@ class Systems:
         self.thawed = set()
         self.imports = {}
         self.before_call = lambda route: None
+        self.announced_size = lambda route, true_size: true_size
 
     def old(self, route, query, body):
         match route:
@@ -107,9 +108,12 @@ class Handler(http.server.BaseHTTPRequestHandler):
             status, answer = self.server.respond(
                 route, dict(urllib.parse.parse_qsl(url.query)), json.loads(sent or "{}"))
             body = json.dumps(answer).encode()
+            size = self.server.systems.announced_size(route, len(body))
+        if size != len(body):
+            self.close_connection = True
         try:
             self.send_response(status)
-            self.send_header("Content-Length", str(len(body)))
+            self.send_header("Content-Length", str(size))
             self.end_headers()
             self.wfile.write(body)
         except ConnectionError:  # A script has killed the command.
