@@ -1,6 +1,6 @@
 # What the command asks of the two systems
 Bodies are JSON, and each call carries that system's bearer token. Every call is safe to repeat.
-Numbers and other names are any text that isn't empty, and are compared byte by byte.
+An answer may be up to 1 GiB. Numbers and other names are any text that isn't empty, and are compared byte by byte.
 
 A *move* is one attempt to move one group. The command names it by its night and a random UUID, as in
 `2027-03-01_3f2b8c1e-5a47-4d09-9b6e-0c7d2a91e854`.

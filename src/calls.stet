@@ -24,11 +24,14 @@ pub fn with_retries(take api: web.Client) -> web.Client {
   web.Client { ..api, timeout: 30s, retry }
 }
 
-// A company's account may be of any size, and so may an answer.
-pub fn get() -> web.Request { web.Request { max_body: system.no_limit } }
+// This has room for millions of lines. With no limit, one bad answer could use up the memory, and
+// end the program while a group is frozen.
+const max_answer_bytes = 1 << 30
+
+pub fn get() -> web.Request { web.Request { max_body: max_answer_bytes } }
 
 pub fn write(method: Str, body: Str = "\{\}") -> web.Request {
-  web.Request { method, body: :json(body), effect: :repeatable, max_body: system.no_limit }
+  web.Request { method, body: :json(body), effect: :repeatable, max_body: max_answer_bytes }
 }
 
 // Says what a call was for, when it fails. Whatever the cause, the call may have been carried out.

@@ -22,10 +22,12 @@ def report(command, wave_size):
                           stdout=subprocess.PIPE, text=True).stdout
 
 
-# Tiny waves are the most work to pack.
+# Tiny waves are the most work to pack, and a list that comes in one page is the largest answer.
+company.page_size = count
 planned = [word.rstrip(":") for word in report("plan", 5).split() if word.startswith("+")]
 assert sorted(planned) == company.numbers
 
+company.page_size = 1000
 report("run", 6000)
 retired = [record for record in company.lines.values() if record["state"] == "retired"]
 assert 5999 <= len(retired) <= 6000 and retired[:5000] == account, len(retired)

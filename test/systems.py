@@ -30,6 +30,7 @@ class Systems:
                 self.members[link, record[link]].append(record["number"])
         self.thawed = set()
         self.imports = {}
+        self.page_size = 1000
         self.before_call = lambda route: None
         self.announced_size = lambda route, true_size: true_size
 
@@ -37,7 +38,7 @@ class Systems:
         match route:
             case ["GET", "lines"]:
                 start = bisect.bisect_right(self.numbers, query.get("after", ""))
-                return 200, {"lines": [self.lines[n] for n in self.numbers[start:start + 1000]]}
+                return 200, {"lines": [self.lines[n] for n in self.numbers[start:start + self.page_size]]}
             case ["GET", "payer"]:
                 return 200, {"lines": self.members["payer", query["id"]]}
             case ["GET", "allowance"]:
