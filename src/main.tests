@@ -64,6 +64,17 @@ test "the plan names the groups that are held, and the plans that block them" {
   })
 }
 
+test "an obsolete plan is named even if its group is held for another reason too" {
+  with_systems(() => {
+    Peers.lines[0].plan = "pager"
+    Peers.lines[1].state = "frozen"
+    expect run_command(arguments("plan")).stdout.lines().last_items(2) == [
+      "held +1 +2 +3: some of its lines are frozen or have already moved; no new plan for pager",
+      "obsolete plan pager blocks 1 group, 3 lines",
+    ]
+  })
+}
+
 test "a bad option or table of plans is refused" {
   with_systems(() => {
     expect run_command(arguments("plan", wave_size: 0)).exit_code == 2
