@@ -686,3 +686,31 @@ test "after any first night, just the groups that can move end up moved" (
     for line in Peers.lines { expect (line.state == "retired") == can_move(line.number) }
   })
 }
+
+test "the report counts all that each obsolete plan blocks" (
+  company: Company,
+  limit: Limit,
+  frozen: List<Few>,
+) {
+  with_systems(() => {
+    set_company(company)
+    for index in frozen {
+      if index < company.size { Peers.lines[index].state = "frozen" }
+    }
+
+    write_file("plans.csv", PlanTable.talk_only.text)
+    var expected = List<Text>()
+    for plan in ["pager", "surf"] {
+      on_it = Peers.lines.filter(line => line.plan == plan)
+      blocked = Set.of(on_it.map(line => Peers.group_of(line.number))).keys()
+      if blocked.is_empty() { continue }
+      groups_text = blocked.size.with_noun("group", "groups")
+      lines_text = blocked.sum(group => group.size).with_noun("line", "lines")
+      expected.push("obsolete plan {plan} blocks {groups_text}, {lines_text}")
+    }
+
+    said = run_command(arguments("plan", wave_size: limit)).stdout
+    counts = said.lines().filter(line => line.starts_with("obsolete"))
+    expect counts.sorted().join("\n") == expected.join("\n")
+  })
+}
