@@ -31,7 +31,8 @@
 - A group is restored if, once it's frozen, it turns out to have a new member or an obsolete plan.
 - A negative balance carries over as it is. One that isn't whole, or that doesn't fit in 64 bits
   in the new units, restores its group.
-- A group is held if some of its lines have already moved, or someone else has frozen one.
+- A group is held if some of its lines have already moved, or someone else has frozen one. The report
+  gives every reason that a group is held.
 - A table of plans that lists an old plan twice, or has an empty name, is refused.
 - A call is tried up to six times, for up to 30 s each.
 - If someone else activates a move's copies and the move then fails, its lines stay frozen and it's

@@ -17,11 +17,14 @@ pub fn parse(text: Str) -> Plans {
   Plans { new_by_old }
 }
 
-// Returns the plans of these lines that have no replacement, each once and in order.
+// Returns the plans of these lines that have no replacement, each once and in order. A retired line
+// doesn't need one.
 pub fn Plans.obsolete_among(self, lines: [Line]) -> List<Id> {
-  claim result.is_empty() == every line in lines { @new_by_old.has(line.plan) }
+  claim result.is_empty()
+    == every line in lines { line.state is :retired or @new_by_old.has(line.plan) }
 
-  var obsolete = lines.map(line => line.plan).filter(plan => not @new_by_old.has(plan)).sorted()
+  blocked = lines.filter(line => line.state is not :retired and not @new_by_old.has(line.plan))
+  var obsolete = blocked.map(line => line.plan).sorted()
   obsolete.dedup()
   obsolete
 }

@@ -1,8 +1,9 @@
 // The words of the report.
 import printf
+import ./groups { Group }
 import ./lines { Id }
 import ./moves { Outcome }
-import ./schedule { Held, Schedule }
+import ./schedule { Held, Obstacle, Schedule }
 import ./waves { Wave }
 
 pub fn waves(waves: [Wave]) -> List<Text> {
@@ -41,8 +42,10 @@ pub fn summary(outcomes: [Outcome], nights: Schedule) -> Text {
 pub fn held(all_held: [Held]) -> List<Text> {
   var report = List<Text>(), blocked_sizes = Map<Id, List<Int>>()
   for held in all_held {
-    report.push("held {held.group.numbers().join(" ")}: {reason(held)}")
-    if held.obstacle is :obsolete_plans(plans) {
+    reasons = held.obstacles.map(obstacle => reason(obstacle, held.group))
+    report.push("held {held.group.numbers().join(" ")}: {reasons.join("; ")}")
+    for obstacle in held.obstacles {
+      :obsolete_plans(plans) = obstacle else continue
       for plan in plans {
         blocked_sizes.get_or_insert(plan, []).push(held.group.lines.size)
       }
@@ -56,11 +59,11 @@ pub fn held(all_held: [Held]) -> List<Text> {
   report
 }
 
-fn reason(held: Held) -> Text {
-  match held.obstacle {
+fn reason(obstacle: Obstacle, group: Group) -> Text {
+  match obstacle {
     :not_all_active => "some of its lines are frozen or have already moved"
     :obsolete_plans(plans) => "no new plan for {plans.join(", ")}"
-    :larger_than_wave => "its {held.group.lines.size} lines don't fit in a wave"
+    :larger_than_wave => "its {group.lines.size} lines don't fit in a wave"
   }
 }
 

@@ -9,7 +9,7 @@ pub data Rules { night: time.Date, wave_size: WaveSize, plans: Plans }
 
 pub type Obstacle = not_all_active | obsolete_plans(List<Id>) | larger_than_wave
 
-pub data Held { group: Group, obstacle: Obstacle }
+pub data Held { group: Group, obstacles: List<Obstacle> }
 
 // The first wave is tonight's.
 pub data Schedule { waves: List<Wave>, held: List<Held> }
@@ -42,14 +42,18 @@ pub fn make(groups: [Group], rules: Rules) -> Schedule {
 
   // No group that could move is left out.
   claim every group in groups {
-    if not has_moved(group) and obstacle(group, rules) is none {
+    if not has_moved(group) and obstacles(group, rules).is_empty() {
       any wave in result.waves { wave.groups.has(group) }
     }
   }
 
   waiting = groups.filter(group => not has_moved(group))
-  held = waiting.filter_map(group => Held { group, obstacle: try obstacle(group, rules) })
-  var ready = waiting.filter(group => obstacle(group, rules) is none)
+  held = waiting.filter_map(group => {
+    found = obstacles(group, rules)
+    if found.is_empty() { none } else { Held { group, obstacles: found } }
+  })
+
+  var ready = waiting.filter(group => obstacles(group, rules).is_empty())
   ready.sort_by(group => place_in_queue(group, rules.night))
   room_tonight = max(rules.wave_size - places_taken(groups, rules.night), 0)
   Schedule { waves: waves.pack(ready, room_tonight, rules.wave_size), held }
@@ -57,17 +61,18 @@ pub fn make(groups: [Group], rules: Rules) -> Schedule {
 
 fn has_moved(group: Group) -> Bool { group.lines.all(line => line.state is :retired) }
 
-fn obstacle(group: Group, rules: Rules) -> Obstacle? {
-  claim (result is none)
+fn obstacles(group: Group, rules: Rules) -> List<Obstacle> {
+  claim result.is_empty()
     == (group.lines.size <= rules.wave_size and every line in group.lines {
       line.state is :active and rules.plans.new_by_old.has(line.plan)
     })
 
-  if not group.lines.all(line => line.state is :active) { return :not_all_active }
+  var found = List<Obstacle>()
+  if not group.lines.all(line => line.state is :active) { found.push(:not_all_active) }
   obsolete = rules.plans.obsolete_among(group.lines)
-  if not obsolete.is_empty() { return :obsolete_plans(obsolete) }
-  if group.lines.size > rules.wave_size { return :larger_than_wave }
-  none
+  if not obsolete.is_empty() { found.push(:obsolete_plans(obsolete)) }
+  if group.lines.size > rules.wave_size { found.push(:larger_than_wave) }
+  found
 }
 
 // A group counts in full even if only some of it has left, since another run may be moving the

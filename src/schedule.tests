@@ -47,7 +47,15 @@ test "each group that can't move is held for its reason" {
   obsolete.lines[1].plan = "pager"
   stray = joined(group("c", 1), group("d", 1, :retired, "2027-03-01"))
   schedule = scheduled([obsolete, group("b", 5), stray, group("e", 1, :retired)])
-  expect schedule.held.map(held => held.obstacle)
-    == [:obsolete_plans(["pager"]), :larger_than_wave, :not_all_active]
+  expect schedule.held.map(held => held.obstacles)
+    == [[:obsolete_plans(["pager"])], [:larger_than_wave], [:not_all_active]]
   expect schedule.waves.all(wave => wave.groups.is_empty())
+}
+
+test "a group has all of its reasons, but isn't held by the plan of a line that has moved" {
+  var mixed = joined(group("a", 4), group("b", 1, :retired, "2027-03-01"))
+  mixed.lines[0].plan = "pager"
+  mixed.lines[4].plan = "wap"
+  expect scheduled([mixed]).held[0].obstacles
+    == [:not_all_active, :obsolete_plans(["pager"]), :larger_than_wave]
 }
