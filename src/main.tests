@@ -170,6 +170,14 @@ test "the wave stops between groups if nobody is reading the report" {
   })
 }
 
+test "a plan that can't be written gives 1" {
+  with_systems(() => {
+    process = start_command(arguments("plan"))
+    process.close_output()
+    expect process.wait_for_exit(1m) == 1 and process.stderr().contains("report is incomplete")
+  })
+}
+
 test "a signal stops the wave once the group in hand has moved" {
   with_systems(() => {
     set_peer_behavior("old", Behavior { path: "/freeze", response: :slow(2s) })
