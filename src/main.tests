@@ -170,9 +170,10 @@ test "the wave stops between groups if nobody is reading the report" {
   })
 }
 
-test "a plan that can't be written gives 1" {
+test "every command gives 1 if its report can't be written" {
   with_systems(() => {
-    process = start_command(arguments("plan"))
+    cut_short([:copied])
+    process = start_command(each("recover", arguments("run")[..], arguments("plan")[..]))
     process.close_output()
     expect process.wait_for_exit(1m) == 1 and process.stderr().contains("report is incomplete")
   })
