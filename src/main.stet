@@ -64,12 +64,17 @@ fn read_rules(options: WaveOptions) -> Rules {
   Rules { night: options.night, wave_size: options.wave_size, plans: plan_table }
 }
 
-fn show_plan(rules: Rules) {
+fn show_plan(rules: Rules) -> u8 {
   claim never uses calls.write
 
   lines = old_system.connect().lines()
   nights = schedule.make(groups.find(lines), rules)
-  io.write_stdout(report.printable(report.waves(nights.waves) + report.held(nights.held)))
+  text = report.printable(report.waves(nights.waves) + report.held(nights.held))
+  io.write_stdout(text) catch e {
+    return io.report(1, "cutover: the report is incomplete: {e}")
+  }
+
+  0
 }
 
 fn start_run() -> Run {
@@ -80,10 +85,7 @@ fn carry_out(command: Command) -> u8 {
   claim if succeeds and command is :recover and result == 0 { night.has_recovered() }
 
   match command {
-    :plan(options) => {
-      show_plan(read_rules(options))
-      0
-    }
+    :plan(options) => show_plan(read_rules(options))
     :run(options) => {
       var run = start_run()
       run.move_wave(read_rules(options))
