@@ -59,7 +59,8 @@ systems to behave as API.md says.
 - **Limited waves.** A run tries the groups of one wave, each at most once. Together with the lines
   that its list shows to have left that night, they're within the limit. It reads that list only after
   ending every other run's turn, and acts on it only if its own is still open afterward. It activates
-  a group only if its turn is still open once the group is frozen. Every group that can move is in some wave. That these steps keep the total of
+  a group only if its turn is still open once the group is frozen. Every group that can move is in some
+  wave, and every other that hasn't moved is held. That these steps keep the total of
   *several* runs within the limit is argued in src/turns.stet, and only tested.
 - **Recovery.** `recover` gives 0 only if it has settled every move that it saw with a frozen line or
   undecided copies. Either all the lines in the move's copies were retired, or all those that the list

@@ -308,6 +308,7 @@ pub fn Systems.recover(self, leftover: Leftover, turn: Turn?) -> (List<Id>, Outc
 
   claim if result.1 is :restored(_) {
     result.0 == leftover.numbers
+      and NewSystem.discard(_, leftover.move) returned :discarded
       and every number in result.0 { OldSystem.thaw(_, number, leftover.move) returned _ }
   }
 

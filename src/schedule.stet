@@ -40,10 +40,14 @@ pub fn make(groups: [Group], rules: Rules) -> Schedule {
     }
   }
 
-  // No group that could move is left out.
+  // No group that's still in the old system is left out: it's in a wave, or else it's held.
   claim every group in groups {
-    if not has_moved(group) and obstacles(group, rules).is_empty() {
-      any wave in result.waves { wave.groups.has(group) }
+    if group.lines.any(line => line.state is not :retired) {
+      if obstacles(group, rules).is_empty() {
+        any wave in result.waves { wave.groups.has(group) }
+      } else {
+        any held in result.held { held.group == group }
+      }
     }
   }
 
