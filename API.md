@@ -1,6 +1,7 @@
 # What the command asks of the two systems
 Bodies are JSON, and each call carries that system's bearer token. Every call is safe to repeat.
-An answer may be up to 1 GiB. Numbers and other names are any text that isn't empty, and are compared byte by byte.
+An answer may be up to 1 GiB. Numbers and other names are any text that isn't empty, and are compared
+byte by byte.
 
 A *move* is one attempt to move one group. The command names it by its night and a random UUID, as in
 `2027-03-01_3f2b8c1e-5a47-4d09-9b6e-0c7d2a91e854`.
@@ -45,7 +46,7 @@ good. Only the lines of an active one are in service.
 
 A run also creates one import with no lines, named `turn_` and a random UUID, which it never
 activates. The next run discards it, which tells this one to stop. So the new system has to accept
-an empty import. `GET /imports` is called for each group, and like `GET /lines` it has to show every
+an empty import. `GET /imports` is called for each group and each list, and like `GET /lines` it has to show every
 change that has been answered.
 
 Otherwise the new system may refuse to create or activate an import, with any 4xx.

@@ -37,8 +37,8 @@ A URL has to be https, unless it's on this machine.
 | 2 | An option or a setting is wrong, a system couldn't be read, or another run kept this one from its wave. No move was begun. |
 | 3 | A move is unfinished, and **its lines may be out of service.** Run `recover` until it gives 0. |
 
-Ctrl-C and SIGTERM wait for the group in hand, whether it's being moved or recovered. After a kill or a crash, wait a minute for its last
-call to arrive, and then run `recover`.
+Ctrl-C and SIGTERM wait for the group in hand, whether it's being moved or recovered. After a kill, a
+crash or a 3, wait a minute for the last call to arrive, and then run `recover`.
 
 Planning 3 million lines took 15 s and 1.8 GB. A line is out of service while its group moves, which
 takes two calls for each of the group's lines, one for each payer and allowance, and four more.
@@ -59,16 +59,17 @@ systems to behave as API.md says.
 - **Limited waves.** A run tries the groups of one wave, each at most once. Together with the lines
   that its list shows to have left that night, they're within the limit. It reads that list only after
   ending every other run's turn, and acts on it only if its own is still open afterward. It activates
-  a group only if its turn is still open once the group is frozen. Every group that can move is in some
-  wave, and every other that hasn't moved is held. That these steps keep the total of
-  *several* runs within the limit is argued in src/turns.stet, and only tested.
+  a group only if its turn is still open once the group is frozen. Every group that can move is in
+  some wave, and every other that hasn't moved is held. That these steps keep the total of *several*
+  runs within the limit is argued in src/turns.stet, and only tested.
 - **Recovery.** `recover` gives 0 only if it has settled every move that it saw with a frozen line or
   undecided copies. Either all the lines in the move's copies were retired, or all those that the list
   showed it to have frozen were thawed.
 - **True outcomes.** Each outcome that's put into words is one that a move or its recovery returned,
   with the same lines. A move counts as moved only if all its lines were retired. It counts as
-  restored only if its copies were discarded, all the lines that it tried to freeze were thawed, and
-  no later run had taken over.
+  restored only if its copies were discarded and its lines were thawed: all that it tried to freeze,
+  or in recovery all that are named. A run also says so only if no later run had taken over by then.
+  `recover` has no such check.
 
 A command that restored every group would keep these too, so it's the tests that show that groups do
 move.
@@ -80,7 +81,7 @@ move.
 - That unlinked lines aren't grouped, the order of the groups, and that a run tries all of its wave.
 - That a run recovers before its wave, and that recovery names a restored group in full.
 - That one of two runs which start together goes on.
-- Signals, the other exit codes, and the report's words and totals.
+- Signals, the other exit codes, that every outcome is printed, and the report's words and totals.
 
 The tests run the whole command against fakes that check, after every call, that no line is active
 twice, parted from its group or given the wrong plan or balance, and that no night is over its limit.
