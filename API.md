@@ -46,7 +46,7 @@ good. Only the lines of an active one are in service.
 
 A run also creates one import with no lines, named `turn_` and a random UUID, which it never
 activates. The next run discards it, which tells this one to stop. So the new system has to accept
-an empty import. `GET /imports` is called for each group and each list, and like `GET /lines` it has to show every
-change that has been answered.
+an empty import. `GET /imports` is called for each group and each list, and like `GET /lines` it
+has to show every change that has been answered.
 
 Otherwise the new system may refuse to create or activate an import, with any 4xx.

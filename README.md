@@ -48,7 +48,8 @@ All of this is about the calls that one run makes, given the answers that it get
 systems to behave as API.md says.
 - **Never active in both.** Copies are activated only after every line in the move has been frozen.
   A line is thawed only if its copies are known to be discarded, or else if its move never asked to
-  activate them and the call to discard them failed. It's retired only when they're known to be active.
+  activate them and the call to discard them failed. It's retired only when they're known to be
+  active.
 - **Whole groups.** Grouping loses no line and never parts two linked lines. A wave holds only whole
   groups, and none with an obsolete plan. Copies are activated only if, with the group frozen, the
   old system has said of each of its payers and allowances that nobody else is on it.
